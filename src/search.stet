@@ -1,0 +1,95 @@
+// Searches the card's settings for one queue. Nothing here knows about the other queues.
+import ./card { Amount, Batch, Card, Load, Setting }
+
+// A longer holdoff never raises the interrupt rate, which is what lets the searches skip most of
+// them.
+proof fn longer_is_quieter(load: Load, batch: Batch, shorter: Amount, longer: Amount) {
+  require shorter <= longer
+
+  claim load.worst_rate(Setting { holdoff_us: longer, batch })
+    <= load.worst_rate(Setting { holdoff_us: shorter, batch })
+}
+
+spec fn is_within(card: Card, load: Load, setting: Setting, max_rate: Int) -> Bool {
+  card.accepts(setting) and load.worst_rate(setting) <= max_rate
+}
+
+// Finds, by bisection, the shortest holdoff that keeps this batch threshold within `max_rate`.
+fn shortest_holdoff(card: Card, load: Load, batch: Batch, max_rate: Amount) -> Amount? {
+  require batch <= card.max_batch
+
+  claim if result is some(found) {
+    is_within(card, load, Setting { holdoff_us: found, batch }, max_rate)
+  }
+
+  claim every holdoff_us: Amount {
+    if is_within(card, load, Setting { holdoff_us, batch }, max_rate) {
+      result is some(found) and found <= holdoff_us
+    }
+  }
+
+  var low: Amount = card.min_holdoff_us, high: Amount = card.max_holdoff_us
+  if load.worst_rate(Setting { holdoff_us: high, batch }) > max_rate {
+    prove every holdoff_us: Amount {
+      if holdoff_us <= high { load.worst_rate(Setting { holdoff_us, batch }) > max_rate }
+    } by {
+      longer_is_quieter(load, batch, holdoff_us, high)
+    }
+
+    return none
+  }
+
+  while low < high {
+    invariant card.min_holdoff_us <= low <= high <= card.max_holdoff_us
+    invariant load.worst_rate(Setting { holdoff_us: high, batch }) <= max_rate
+    invariant every holdoff_us: Amount {
+      if is_within(card, load, Setting { holdoff_us, batch }, max_rate) { low <= holdoff_us }
+    }
+
+    middle = (low + high) / 2
+    if load.worst_rate(Setting { holdoff_us: middle, batch }) <= max_rate {
+      high = middle
+    } else {
+      prove every holdoff_us: Amount {
+        if holdoff_us <= middle { load.worst_rate(Setting { holdoff_us, batch }) > max_rate }
+      } by {
+        longer_is_quieter(load, batch, holdoff_us, middle)
+      }
+
+      low = middle + 1
+    }
+  }
+
+  high
+}
+
+// Returns the setting with the lowest worst-case latency of all that stay within `max_rate`
+// interrupts a second, or none if there's no such setting.
+pub fn fastest_within(card: Card, load: Load, max_rate: Amount) -> Setting? {
+  claim if result is some(found) { is_within(card, load, found, max_rate) }
+  claim every other: Setting {
+    if is_within(card, load, other, max_rate) {
+      result is some(found) and card.worst_latency_us(found) <= card.worst_latency_us(other)
+    }
+  }
+
+  var best: Setting? = none
+  for batch in 1..card.max_batch + 1 {
+    invariant if best is some(found) { is_within(card, load, found, max_rate) }
+    invariant every other: Setting {
+      if other.batch < batch and is_within(card, load, other, max_rate) {
+        best is some(found) and card.worst_latency_us(found) <= card.worst_latency_us(other)
+      }
+    }
+
+    holdoff_us = shortest_holdoff(card, load, batch, max_rate) else continue
+    setting = Setting { holdoff_us, batch }
+    if best is some(found) and card.worst_latency_us(found) <= card.worst_latency_us(setting) {
+      continue
+    }
+
+    best = setting
+  }
+
+  best
+}
