@@ -93,3 +93,72 @@ pub fn fastest_within(card: Card, load: Load, max_rate: Amount) -> Setting? {
 
   best
 }
+
+spec fn meets(card: Card, setting: Setting, target_us: Int) -> Bool {
+  card.accepts(setting) and card.worst_latency_us(setting) <= target_us
+}
+
+// Returns a setting with the lowest worst-case rate of all that meet the target. For each batch
+// threshold, that's the longest holdoff that the target leaves time for.
+fn quietest_meeting(card: Card, load: Load, target_us: Amount) -> Setting? {
+  claim if result is some(found) { meets(card, found, target_us) }
+  claim every other: Setting {
+    if meets(card, other, target_us) {
+      result is some(found) and load.worst_rate(found) <= load.worst_rate(other)
+    }
+  }
+
+  var best: Setting? = none
+  for batch in 1..card.max_batch + 1 {
+    invariant if best is some(found) { meets(card, found, target_us) }
+    invariant every other: Setting {
+      if other.batch < batch and meets(card, other, target_us) {
+        best is some(found) and load.worst_rate(found) <= load.worst_rate(other)
+      }
+    }
+
+    spare_us = target_us - card.handling_us(batch)
+    if spare_us < card.min_holdoff_us { continue }
+    setting = Setting { holdoff_us: min(spare_us, card.max_holdoff_us), batch }
+    prove every other: Setting {
+      if other.batch == batch and meets(card, other, target_us) {
+        load.worst_rate(setting) <= load.worst_rate(other)
+      }
+    } by {
+      longer_is_quieter(load, batch, other.holdoff_us, setting.holdoff_us)
+    }
+
+    if best is some(found) and load.worst_rate(found) <= load.worst_rate(setting) { continue }
+    best = setting
+  }
+
+  best
+}
+
+// Plans one queue, or returns none if its target is unmet by every setting. The plan asks for as
+// few interrupts as it can, to leave the most for other queues, and holds packets back no longer
+// than that takes.
+pub fn plan_queue(card: Card, load: Load, target_us: Amount) -> Setting? {
+  claim if result is some(plan) {
+    card.min_holdoff_us <= plan.holdoff_us <= card.max_holdoff_us
+      and plan.batch <= card.max_batch
+      and card.worst_latency_us(plan) <= target_us
+  }
+
+  // If any setting meets the target there's a plan, and no such setting has a lower rate.
+  claim every other: Setting {
+    if meets(card, other, target_us) {
+      result is some(plan) and load.worst_rate(plan) <= load.worst_rate(other)
+    }
+  }
+
+  // No packet is held back for nothing.
+  claim every other: Setting {
+    if result is some(plan) and is_within(card, load, other, load.worst_rate(plan)) {
+      card.worst_latency_us(plan) <= card.worst_latency_us(other)
+    }
+  }
+
+  quietest = try quietest_meeting(card, load, target_us)
+  fastest_within(card, load, load.worst_rate(quietest))
+}

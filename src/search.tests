@@ -25,3 +25,36 @@ test "the fastest setting is as fast as trying them all" (
     .min()
   expect fastest_within(card, load, max_rate).map(found => card.worst_latency_us(found)) == lowest
 }
+
+test "a busy queue splits its target between the holdoff and the batch" {
+  expect plan_queue(sample_card, sample_card.load(800_000), 50)
+    == Setting { holdoff_us: 31, batch: 56 }
+}
+
+test "a queue too quiet to gain from a holdoff isn't held back" {
+  load = sample_card.load(each(0, 100))
+  expect plan_queue(sample_card, load, 500) == Setting { holdoff_us: 2, batch: 1 }
+}
+
+test "a generous target stops at the end of the card's range" {
+  load = sample_card.load(257_000)
+  expect plan_queue(sample_card, load, 4_294_967_295) == Setting { holdoff_us: 1000, batch: 256 }
+}
+
+test "a target is unmet only below the card's lowest latency" {
+  load = sample_card.load(800_000)
+  expect plan_queue(sample_card, load, 8) is not none
+  expect plan_queue(sample_card, load, 7) is none
+}
+
+test "a plan is as good as trying every setting" (small: SmallCard, packets: u8, target: u8) {
+  card = small.card()
+  load = card.load(Int(packets) * 10_000)
+  target_us = Int(target) % 50
+  best = all_settings(card)
+    .filter(setting => card.worst_latency_us(setting) <= target_us)
+    .map(setting => (load.worst_rate(setting), card.worst_latency_us(setting)))
+    .min()
+  plan = plan_queue(card, load, target_us)
+  expect plan.map(setting => (load.worst_rate(setting), card.worst_latency_us(setting))) == best
+}
