@@ -1,0 +1,91 @@
+// Plans all the queues at once, on every core, against the shared budget.
+import cores
+import ./budget { Budget, Share, Shortage }
+import ./card { Amount, Card, Load, Setting }
+import ./search
+
+pub data Queue { name: Text, packet_rate: Amount, target_us: Amount }
+
+// A setting, with its worst-case latency and what it costs.
+pub data Schedule { setting: Setting, latency_us: Size, share: Share }
+
+pub type Reason =
+  | too_tight                     // No setting of the card meets the target.
+  | short(Shortage, need: Share)  // The cheapest one that does needs more than is left.
+
+// `best` takes only what the planned queues left, and `best_alone` may take the whole supply.
+pub data Unmet { reason: Reason, best: Schedule?, best_alone: Schedule? }
+
+pub type Outcome = planned(Schedule) | unmet(Unmet)
+
+// There's an outcome for each queue, in the same order.
+pub data Plan { outcomes: List<Outcome>, supply: Share, left: Share }
+
+// How a queue's search and reservation ended.
+type Attempt = granted(Schedule) | refused(need: Share) | no_setting
+
+fn schedule(card: Card, load: Load, setting: Setting) -> Schedule {
+  share = Share { vectors: load.vectors, rate: load.worst_rate(setting) }
+  Schedule { setting, latency_us: card.worst_latency_us(setting), share }
+}
+
+// Returns the schedule that a queue asks for, or none if no setting meets its target.
+fn wanted_schedule(card: Card, queue: Queue) -> Schedule? {
+  load = card.load(queue.packet_rate)
+  schedule(card, load, try search.plan_queue(card, load, queue.target_us))
+}
+
+// Returns the schedule with the lowest latency that fits in `room`, or none if none fits.
+fn best_schedule(card: Card, queue: Queue, room: Share) -> Schedule? {
+  spec asked = card.load(queue.packet_rate)
+  claim if result is some(best) {
+    card.accepts(best.setting)
+      and best.latency_us == card.worst_latency_us(best.setting)
+      and asked.vectors <= room.vectors
+      and asked.worst_rate(best.setting) <= room.rate
+  }
+
+  claim every other: Setting {
+    if card.accepts(other)
+        and asked.vectors <= room.vectors
+        and asked.worst_rate(other) <= room.rate {
+      result is some(best) and best.latency_us <= card.worst_latency_us(other)
+    }
+  }
+
+  load = card.load(queue.packet_rate)
+  if load.vectors > room.vectors { return none }
+  schedule(card, load, try search.fastest_within(card, load, room.rate))
+}
+
+fn try_to_reserve(position: Int, wanted: Schedule?) -> Attempt {
+  schedule = wanted else return :no_setting
+  if budget.reserve(position, schedule.share) {
+    :granted(schedule)
+  } else {
+    :refused(schedule.share)
+  }
+}
+
+fn outcome(card: Card, queue: Queue, attempt: Attempt, supply: Share, left: Share) -> Outcome {
+  reason: Reason = match attempt {
+    :granted(schedule) => return :planned(schedule)
+    :refused(need) => :short(left.shortage(need) else panic("no reservation is given back"), need)
+    :no_setting => :too_tight
+  }
+
+  best = best_schedule(card, queue, left)
+  :unmet(Unmet { reason, best, best_alone: best_schedule(card, queue, supply) })
+}
+
+// Nothing may have been reserved from the Budget yet.
+pub fn plan(card: Card, queues: [Queue]) -> Plan {
+  supply = Budget.left()
+  positions = List.filled_by(queues.size, position => position)
+  attempts = cores.map(positions, at => try_to_reserve(at, wanted_schedule(card, queues[at])))
+
+  // An unmet queue's best latency is only known once every other queue has reserved.
+  left = Budget.left()
+  outcomes = cores.map(positions, at => outcome(card, queues[at], attempts[at], supply, left))
+  Plan { outcomes, supply, left }
+}

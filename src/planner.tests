@@ -1,0 +1,113 @@
+import ./budget { Ledger }
+import ./samples { SmallCard, all_settings, sample_card }
+
+// It needs one vector and 45,969 interrupts a second.
+const busy = Queue { name: "busy", packet_rate: 800_000, target_us: 50 }
+
+fn plan_with(supply: Share, queues: [Queue]) -> Plan {
+  with Budget = Ledger.new(supply) { plan(sample_card, queues) }
+}
+
+test "a queue is planned with exactly the budget that it needs" {
+  share = Share { vectors: 1, rate: 45_969 }
+  setting = Setting { holdoff_us: 31, batch: 56 }
+  expect plan_with(share, [busy]) == Plan {
+    outcomes: [:planned(Schedule { setting, latency_us: 50, share })],
+    supply: share,
+    left: Share { vectors: 0, rate: 0 },
+  }
+}
+
+test "with one interrupt too few, the best latency is just over the target" {
+  plan = plan_with(Share { vectors: 1, rate: 45_968 }, [busy])
+  expect plan.outcomes[0] is :unmet(unmet)
+    and unmet.reason is :short(:rate, _)
+    and unmet.best?.latency_us == 51
+  expect plan.left == plan.supply
+}
+
+test "a queue that finds no vector has a best latency only if it were alone" {
+  plan = plan_with(Share { vectors: 1, rate: 800_000 }, [busy, busy])
+  expect plan.outcomes.count(outcome => outcome is :planned(_)) == 1
+  expect plan.outcomes.any(outcome => {
+    outcome is :unmet(unmet)
+      and unmet.reason is :short(:vectors, _)
+      and unmet.best is none
+      and unmet.best_alone?.latency_us == 8
+  })
+}
+
+// Adds up what the queues hold, so that it doesn't rely on the ledger's own count of what's left.
+fn is_within_budget(supply: Share) -> Bool {
+  held = Budget.holdings().values()
+  held.sum(share => share.vectors) <= supply.vectors
+    and held.sum(share => share.rate) <= supply.rate
+}
+
+// Finds the lowest latency that fits in `room` by trying every setting.
+fn lowest_latency(card: Card, queue: Queue, room: Share) -> Size? {
+  load = card.load(queue.packet_rate)
+  all_settings(card)
+    .filter(setting => load.vectors <= room.vectors and load.worst_rate(setting) <= room.rate)
+    .map(setting => card.worst_latency_us(setting))
+    .min()
+}
+
+fn check_outcome(card: Card, queue: Queue, outcome: Outcome, held: Share?, plan: Plan) {
+  load = card.load(queue.packet_rate)
+  match outcome {
+    :planned(Schedule { setting, latency_us, share }) => {
+      expect all_settings(card).has(setting)
+      expect latency_us == card.worst_latency_us(setting) and latency_us <= queue.target_us
+      expect share == Share { vectors: load.vectors, rate: load.worst_rate(setting) }
+      expect held == share
+    }
+    :unmet(Unmet { reason, best, best_alone }) => {
+      expect held is none
+      expect best?.latency_us == lowest_latency(card, queue, plan.left)
+      expect best_alone?.latency_us == lowest_latency(card, queue, plan.supply)
+      if best is some(schedule) { expect schedule.latency_us > queue.target_us }
+      expect (reason is :too_tight)
+        == all_settings(card).all(setting => card.worst_latency_us(setting) > queue.target_us)
+    }
+  }
+}
+
+// Plans in many orders, and checks both budgets at every step and each outcome at the end.
+fn check_simulated_plan(card: Card, supply: Share, queues: [Queue]) {
+  with Budget = Ledger.new(supply) {
+    plan = always(() => is_within_budget(supply), () => simulate(() => plan(card, queues)))
+    held = Budget.holdings()
+    expect plan.outcomes.size == queues.size and plan.supply == supply
+    expect plan.left.vectors == supply.vectors - held.values().sum(share => share.vectors)
+    expect plan.left.rate == supply.rate - held.values().sum(share => share.rate)
+    for at, queue in queues {
+      check_outcome(card, queue, plan.outcomes[at], held.get(at), plan)
+    }
+  }
+}
+
+test "queues that race for either budget never overdraw it" {
+  card = Card { ..sample_card, max_holdoff_us: 20, max_batch: 8 }
+  queues = [
+    Queue { name: "one vector", packet_rate: 800_000, target_us: 20 },
+    Queue { name: "two vectors", packet_rate: 1_500_000, target_us: 25 },
+    Queue { name: "quiet", packet_rate: 90_000, target_us: 15 },
+    Queue { name: "too tight", packet_rate: 1000, target_us: 7 },
+  ]
+  check_simulated_plan(card, Share { vectors: each(2, 3, 4), rate: each(300_000, 900_000) }, queues)
+}
+
+type SmallQueue { packets: u8, target: u8 }
+type FewQueues = List<SmallQueue> where it.size <= 5
+
+test "any plan keeps every rule" (small: SmallCard, few: FewQueues, vectors: u8, interrupts: u8) {
+  queues = few.map(queue => Queue {
+    name: "queue",
+    packet_rate: Int(queue.packets) * 10_000,
+    target_us: Int(queue.target) % 50,
+  })
+
+  supply = Share { vectors: Int(vectors) % 8, rate: Int(interrupts) * 10_000 }
+  check_simulated_plan(small.card(), supply, queues)
+}
