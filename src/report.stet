@@ -1,0 +1,84 @@
+// Lays a plan out for people to read.
+import unicode
+import ./budget { Share, Shortage }
+import ./planner { Plan, Queue, Reason, Schedule, Unmet }
+
+const planned_heading: List<Text> = [
+  "Planned", "target", "latency", "holdoff", "batch", "vectors", "interrupts/s",
+]
+
+const unmet_heading: List<Text> = ["Unmet", "target", "best", "best alone", "why"]
+
+fn micros(time_us: Int) -> Text { "{time_us.with_commas()} us" }
+
+fn planned_row(queue: Queue, schedule: Schedule) -> List<Text> {
+  [
+    queue.name,
+    micros(queue.target_us),
+    micros(schedule.latency_us),
+    micros(schedule.setting.holdoff_us),
+    schedule.setting.batch.with_commas(),
+    schedule.share.vectors.with_commas(),
+    schedule.share.rate.with_commas(),
+  ]
+}
+
+fn describe_need(shortage: Shortage, need: Share) -> Text {
+  vectors = need.vectors.with_noun("vector", "vectors")
+  rate = "{need.rate.with_commas()} interrupts/s"
+  match shortage {
+    :vectors => vectors
+    :rate => rate
+    :both => "{vectors} and {rate}"
+  }
+}
+
+fn describe_reason(reason: Reason) -> Text {
+  match reason {
+    :too_tight => "no setting is that fast"
+    :short(shortage, need) => "needs {describe_need(shortage, need)}"
+  }
+}
+
+fn latency_or_none(best: Schedule?) -> Text {
+  if best is some(schedule) { micros(schedule.latency_us) } else { "none" }
+}
+
+fn unmet_row(queue: Queue, unmet: Unmet) -> List<Text> {
+  [
+    queue.name,
+    micros(queue.target_us),
+    latency_or_none(unmet.best),
+    latency_or_none(unmet.best_alone),
+    describe_reason(unmet.reason),
+  ]
+}
+
+fn usage(what: Str, supply: Int, left: Int) -> Text {
+  "{what}: {(supply - left).with_commas()} of {supply.with_commas()} reserved, {left.with_commas()} left\n"
+}
+
+// `plan` has to be the plan for these queues.
+pub fn render(queues: [Queue], plan: Plan) -> Text {
+  require queues.size == plan.outcomes.size
+
+  var planned = List<List<Text>>(), unmet = List<List<Text>>()
+  for at, queue in queues {
+    match plan.outcomes[at] {
+      :planned(schedule) => planned.push(planned_row(queue, schedule))
+      :unmet(details) => unmet.push(unmet_row(queue, details))
+    }
+  }
+
+  section(planned_heading, planned, [:left, :right, :right, :right, :right, :right, :right])
+    + section(unmet_heading, unmet, [:left, :right, :right, :right, :left])
+    + "Queues: {planned.size.with_commas()} planned, {unmet.size.with_commas()} unmet\n"
+    + usage("Vectors", plan.supply.vectors, plan.left.vectors)
+    + usage("Interrupts/s", plan.supply.rate, plan.left.rate)
+}
+
+// Returns a table and a blank line, or nothing if there are no rows.
+fn section(heading: List<Text>, rows: List<List<Text>>, alignments: [unicode.Align]) -> Text {
+  if rows.is_empty() { return "" }
+  unicode.format_table([heading] + rows, alignments) + "\n"
+}

@@ -1,0 +1,59 @@
+import ./card { Setting }
+
+const supply = Share { vectors: 3, rate: 60_000 }
+
+fn schedule_with(latency_us: Size) -> Schedule {
+  share = Share { vectors: 2, rate: 45_969 }
+  Schedule { setting: Setting { holdoff_us: 31, batch: 56 }, latency_us, share }
+}
+
+fn queue_named(name: Str) -> Queue { Queue { name, packet_rate: 800_000, target_us: 55 } }
+
+fn unmet_for(reason: Reason, best: Size?, best_alone: Size?) -> planner.Outcome {
+  :unmet(Unmet { reason, best: best.map(schedule_with), best_alone: best_alone.map(schedule_with) })
+}
+
+test "each kind of outcome has its row" {
+  need = Share { vectors: 2, rate: 20_000 }
+  plan = Plan {
+    outcomes: [
+      unmet_for(:too_tight, 70, 60),
+      :planned(schedule_with(50)),
+      unmet_for(:short(:rate, need), 1200, 40),
+      unmet_for(:short(:vectors, need), none, 40),
+      unmet_for(:short(:both, need), none, none),
+    ],
+    supply,
+    left: Share { vectors: 1, rate: 14_031 },
+  }
+
+  expect render(["a", "b", "c", "d", "e"].map(queue_named), plan) == """
+    Planned  target  latency  holdoff  batch  vectors  interrupts/s
+    b         55 us    50 us    31 us     56        2        45,969
+
+    Unmet  target      best  best alone  why
+    a       55 us     70 us       60 us  no setting is that fast
+    c       55 us  1,200 us       40 us  needs 20,000 interrupts/s
+    d       55 us      none       40 us  needs 2 vectors
+    e       55 us      none        none  needs 2 vectors and 20,000 interrupts/s
+
+    Queues: 1 planned, 4 unmet
+    Vectors: 2 of 3 reserved, 1 left
+    Interrupts/s: 45,969 of 60,000 reserved, 14,031 left
+
+    """
+}
+
+test "a table with no rows is left out" {
+  expect render([], Plan { outcomes: [], supply, left: supply }) == """
+    Queues: 0 planned, 0 unmet
+    Vectors: 0 of 3 reserved, 3 left
+    Interrupts/s: 0 of 60,000 reserved, 60,000 left
+
+    """
+}
+
+test "a name can't send control characters to the terminal" {
+  plan = Plan { outcomes: [:planned(schedule_with(50))], supply, left: supply }
+  expect render([queue_named("a\n\u{1b}b")], plan).contains("a\u{fffd}\u{fffd}b")
+}
