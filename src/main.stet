@@ -19,6 +19,7 @@ data Options {
   file: cli.FileOrDash?,
   vectors: Amount,  // the card's supply of interrupt vectors
   ceiling: Amount,  // the most interrupts a second that the host allows
+  in_order: Bool,  // if the budget runs short, earlier queues win, and every run is the same
   min_holdoff_us: Amount = 2,  // the card's shortest holdoff
   max_holdoff_us: Amount = 1000,  // the card's longest holdoff
   max_batch: Batch = 256,  // the card's largest batch threshold
@@ -54,7 +55,8 @@ fn main() -> u8 {
   queues = read_queues(options.file) catch e { return report_error(exit_bad_input, "{e}") }
 
   supply = Share { vectors: options.vectors, rate: options.ceiling }
-  plan = with Budget = Ledger.new(supply) { planner.plan(options.card(), queues) }
+  order: planner.Order = if options.in_order { :as_listed } else { :as_ready }
+  plan = with Budget = Ledger.new(supply) { planner.plan(options.card(), queues, order) }
 
   io.with_stdout(add => add(report.render(queues, plan))) catch e {
     return report_error(exit_output_lost, "the output is incomplete: {e}")

@@ -21,6 +21,11 @@ pub type Outcome = planned(Schedule) | unmet(Unmet)
 // There's an outcome for each queue, in the same order.
 pub data Plan { outcomes: List<Outcome>, supply: Share, left: Share }
 
+// Which queue reserves first, which only matters if the budget is too small for them all.
+pub type Order =
+  | as_ready   // Each reserves as soon as its search ends, so two runs may have different winners.
+  | as_listed  // They search at once, and then reserve in the order of the list.
+
 // How a queue's search and reservation ended.
 type Attempt = granted(Schedule) | refused(need: Share) | no_setting
 
@@ -79,10 +84,16 @@ fn outcome(card: Card, queue: Queue, attempt: Attempt, supply: Share, left: Shar
 }
 
 // Nothing may have been reserved from the Budget yet.
-pub fn plan(card: Card, queues: [Queue]) -> Plan {
+pub fn plan(card: Card, queues: [Queue], order: Order) -> Plan {
   supply = Budget.left()
   positions = List.filled_by(queues.size, position => position)
-  attempts = cores.map(positions, at => try_to_reserve(at, wanted_schedule(card, queues[at])))
+  attempts = match order {
+    :as_ready => cores.map(positions, at => try_to_reserve(at, wanted_schedule(card, queues[at])))
+    :as_listed => {
+      wanted = cores.map(queues, queue => wanted_schedule(card, queue))
+      positions.map(at => try_to_reserve(at, wanted[at]))
+    }
+  }
 
   // An unmet queue's best latency is only known once every other queue has reserved.
   left = Budget.left()

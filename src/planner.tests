@@ -5,7 +5,7 @@ import ./samples { SmallCard, all_settings, sample_card }
 const busy = Queue { name: "busy", packet_rate: 800_000, target_us: 50 }
 
 fn plan_with(supply: Share, queues: [Queue]) -> Plan {
-  with Budget = Ledger.new(supply) { plan(sample_card, queues) }
+  with Budget = Ledger.new(supply) { plan(sample_card, queues, each(Order.all)) }
 }
 
 test "a queue is planned with exactly the budget that it needs" {
@@ -35,6 +35,14 @@ test "a queue that finds no vector has a best latency only if it were alone" {
       and unmet.best is none
       and unmet.best_alone?.latency_us == 8
   })
+}
+
+test "in listed order, earlier queues win, and a later one still gets what fits" {
+  quiet = Queue { name: "quiet", packet_rate: 100, target_us: 50 }
+  with Budget = Ledger.new(Share { vectors: 2, rate: 50_000 }) {
+    plan = simulate(() => plan(sample_card, [busy, busy, quiet, quiet], :as_listed))
+    expect plan.outcomes.map(outcome => outcome is :planned(_)) == [true, false, true, false]
+  }
 }
 
 // Adds up what the queues hold, so that it doesn't rely on the ledger's own count of what's left.
@@ -75,8 +83,9 @@ fn check_outcome(card: Card, queue: Queue, outcome: Outcome, held: Share?, plan:
 
 // Plans in many orders, and checks both budgets at every step and each outcome at the end.
 fn check_simulated_plan(card: Card, supply: Share, queues: [Queue]) {
+  order = each(Order.all)
   with Budget = Ledger.new(supply) {
-    plan = always(() => is_within_budget(supply), () => simulate(() => plan(card, queues)))
+    plan = always(() => is_within_budget(supply), () => simulate(() => plan(card, queues, order)))
     held = Budget.holdings()
     expect plan.outcomes.size == queues.size and plan.supply == supply
     expect plan.left.vectors == supply.vectors - held.values().sum(share => share.vectors)

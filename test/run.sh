@@ -38,6 +38,11 @@ expect_exit 1 many.csv --vectors 20000 --ceiling 459735968
 expect_line 'Queues: 10,000 planned, 10,000 unmet'
 expect_line 'Interrupts/s: 459,690,000 of 459,735,968 reserved, 45,968 left'
 
+# In order, the winners are exactly the first queues of the list.
+expect_exit 1 many.csv --vectors 12345 --ceiling 919380000 --in-order
+seq 12345 | sed 's/^/rx/' > expected
+sed -n '2,12346s/ .*//p' out | diff expected -
+
 # Every number at its limit.
 most=4294967295
 queues 8 $most $most > largest.csv
