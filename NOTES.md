@@ -6,7 +6,8 @@
 - **Is a queue's packet rate an average or a limit?** It's taken as the most that the queue
   receives in the long run, in bursts of any shape. So a worst-case interrupt rate is a sustained
   one too, and a single second may have more.
-- **Who wins when the budget is too small for every queue?** The queue that reserves first. The
+- **Who wins when the budget is too small for every queue?** The queue that reserves first, which
+  can differ between runs unless `--in-order` is given. Should that be the default? Either way, the
   planner doesn't look for the largest set of queues that fits.
 - **What is the best latency that an unmet queue "could get"?** Both readings are reported: with
   what the planned queues left, and with the card and host to itself.
@@ -18,3 +19,15 @@
 4. A queue that fails its reservation holds nothing.
 5. A queue is only reported as unmet if no setting meets its target with what's left.
 6. The best latency reported for an unmet queue can be had, and can't be beaten.
+
+## Other rules
+- Every number is whole, from 0 to 4,294,967,295, as in the card's 32-bit registers. A batch
+  threshold is from 1 to 65,535, and `--vector-packet-rate` is at least 1.
+- Queues never share a vector, and a queue never takes more vectors than its packets need.
+- `--interrupt-us` has to cover any wait behind earlier interrupts, since the planner doesn't model a
+  backlog on the host.
+- Queue names can't be blank or repeated. Upper and lower case are different.
+- Columns may come in any order. Other columns, blank lines and spaces around a cell are ignored.
+- One bad row refuses the whole file, and nothing is planned. A header with no rows is an empty plan.
+- Each table lists its queues in the order of the file.
+- An unmet queue's `why` gives its whole need of each budget that's too small once planning has ended.

@@ -42,6 +42,17 @@ test "an unmet queue is reported, and the exit code is 1" with scenarios {
   })
 }
 
+const example_queues: [u8] = embed "../examples/queues.csv"
+const example_plan: [u8] = embed "../examples/plan.txt"
+
+test "the README's example prints the same plan in either order" with scenarios {
+  with_tool(() => {
+    scenarios.write_file("queues.csv", example_queues)
+    result = run_command("queues.csv --vectors 8 --ceiling 200000" + each("", " --in-order"))
+    expect result == CommandResult { exit_code: 1, stdout: example_plan.utf8_lossy() }
+  })
+}
+
 test "each option of the card reaches the plan" with scenarios {
   card = "--min-holdoff-us 7 --max-holdoff-us 20 --max-batch 10 --vector-packet-rate 400000"
     + " --interrupt-us 3 --packet-ns 500"
