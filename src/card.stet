@@ -92,8 +92,5 @@ pub proof fn no_traffic_is_worse(
   prove timer_rate == load.packet_rate
     or timer_rate * setting.holdoff_us >= load.vectors * 1_000_000
   prove by_timer <= timer_rate * seconds
-  prove timer_rate * (batch - 1) + load.packet_rate <= rate * batch
   prove (timer_rate * (batch - 1) + load.packet_rate) * seconds <= rate * batch * seconds
-  prove by_timer * (batch - 1) <= timer_rate * seconds * (batch - 1)
-  prove (by_timer + by_counter) * batch <= rate * seconds * batch
 }

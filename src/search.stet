@@ -41,7 +41,11 @@ fn shortest_holdoff(card: Card, load: Load, batch: Batch, max_rate: Amount) -> A
 
   while low < high {
     invariant card.min_holdoff_us <= low <= high <= card.max_holdoff_us
+
+    // `high` is long enough.
     invariant load.worst_rate(Setting { holdoff_us: high, batch }) <= max_rate
+
+    // Nothing shorter than `low` is.
     invariant every holdoff_us: Amount {
       if is_within(card, load, Setting { holdoff_us, batch }, max_rate) { low <= holdoff_us }
     }
@@ -75,7 +79,6 @@ pub fn fastest_within(card: Card, load: Load, max_rate: Amount) -> Setting? {
 
   var best: Setting? = none
   for batch in 1..card.max_batch + 1 {
-    invariant if best is some(found) { is_within(card, load, found, max_rate) }
     invariant every other: Setting {
       if other.batch < batch and is_within(card, load, other, max_rate) {
         best is some(found) and card.worst_latency_us(found) <= card.worst_latency_us(other)
@@ -110,7 +113,6 @@ fn quietest_meeting(card: Card, load: Load, target_us: Amount) -> Setting? {
 
   var best: Setting? = none
   for batch in 1..card.max_batch + 1 {
-    invariant if best is some(found) { meets(card, found, target_us) }
     invariant every other: Setting {
       if other.batch < batch and meets(card, other, target_us) {
         best is some(found) and load.worst_rate(found) <= load.worst_rate(other)
