@@ -54,7 +54,7 @@ whole batches. With a holdoff of 0, every packet interrupts.
   It gives none only if no setting does.
 - No setting that meets the target has a lower interrupt rate, and none at that rate is faster.
 - The search for an unmet queue's best latency finds the lowest that fits the budget it's given.
-- No mix of timer and batch interrupts that a queue's packets can cause is above its worst-case rate.
+- In the long run, no mix of timer and batch interrupts is above a queue's worst-case rate.
 - A reservation records the queue's whole share if it fits what's left, and otherwise nothing.
 - The vectors and the rates that queues hold, plus what's left, add up to the supply and the ceiling,
   and what's left is never negative. This relies on the check below.
