@@ -49,7 +49,7 @@ The worst traffic keeps every timer firing with lone packets, and sends the rest
 whole batches. With a holdoff of 0, every packet interrupts.
 
 ## What's proved, and what isn't
-**Proved,** for the formulas above:
+**Proved,** for the card as src/card.stet models it:
 - Planning one queue gives a setting in the card's range whose worst-case latency meets the target.
   It gives none only if no setting does.
 - No setting that meets the target has a lower interrupt rate, and none at that rate is faster.
@@ -67,4 +67,5 @@ or a second share for one queue.
   at every step.
 - That the planner gives each search the right queue and budget, and reserves what its setting
   costs. On small cards, whole plans are compared with trying every setting.
+- That the worst-case rate is no higher than it has to be, so that traffic can reach it.
 - `--in-order`, reading the input, and printing the plan.

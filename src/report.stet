@@ -55,7 +55,8 @@ fn unmet_row(queue: Queue, unmet: Unmet) -> List<Text> {
 }
 
 fn usage(what: Str, supply: Int, left: Int) -> Text {
-  "{what}: {(supply - left).with_commas()} of {supply.with_commas()} reserved, {left.with_commas()} left\n"
+  reserved = supply - left
+  "{what}: {reserved.with_commas()} of {supply.with_commas()} reserved, {left.with_commas()} left\n"
 }
 
 // `plan` has to be the plan for these queues.
