@@ -37,6 +37,13 @@ test "a queue that finds no vector has a best latency only if it were alone" {
   })
 }
 
+test "a queue's reason names a budget that only ran short after it was refused" {
+  quiet = Queue { name: "quiet", packet_rate: 100, target_us: 50 }
+  plan = plan_with(Share { vectors: 1, rate: 45_968 }, [busy, quiet])
+  expect plan.outcomes[0] is :unmet(unmet)
+    and unmet.reason == :short(:both, Share { vectors: 1, rate: 45_969 })
+}
+
 test "in listed order, earlier queues win, and a later one still gets what fits" {
   quiet = Queue { name: "quiet", packet_rate: 100, target_us: 50 }
   with Budget = Ledger.new(Share { vectors: 2, rate: 50_000 }) {
@@ -61,6 +68,27 @@ fn lowest_latency(card: Card, queue: Queue, room: Share) -> Size? {
     .min()
 }
 
+// Finds the least that a queue needs to meet its target by trying every setting.
+fn least_need(card: Card, queue: Queue) -> Share? {
+  load = card.load(queue.packet_rate)
+  rate = try all_settings(card)
+    .filter(setting => card.worst_latency_us(setting) <= queue.target_us)
+    .map(setting => load.worst_rate(setting))
+    .min()
+  Share { vectors: load.vectors, rate }
+}
+
+fn check_reason(card: Card, queue: Queue, reason: Reason, left: Share) {
+  match reason {
+    :too_tight => expect least_need(card, queue) is none
+    :short(shortage, need) => {
+      expect need == least_need(card, queue)
+      expect (shortage is :vectors | :both) == (need.vectors > left.vectors)
+      expect (shortage is :rate | :both) == (need.rate > left.rate)
+    }
+  }
+}
+
 fn check_outcome(card: Card, queue: Queue, outcome: Outcome, held: Share?, plan: Plan) {
   load = card.load(queue.packet_rate)
   match outcome {
@@ -68,10 +96,12 @@ fn check_outcome(card: Card, queue: Queue, outcome: Outcome, held: Share?, plan:
       expect all_settings(card).has(setting)
       expect latency_us == card.worst_latency_us(setting) and latency_us <= queue.target_us
       expect share == Share { vectors: load.vectors, rate: load.worst_rate(setting) }
+      expect share == least_need(card, queue)
       expect held == share
     }
     :unmet(Unmet { reason, best, best_alone }) => {
       expect held is none
+      check_reason(card, queue, reason, plan.left)
       expect best?.latency_us == lowest_latency(card, queue, plan.left)
       expect best_alone?.latency_us == lowest_latency(card, queue, plan.supply)
       if best is some(schedule) { expect schedule.latency_us > queue.target_us }

@@ -1,5 +1,5 @@
 // Values that several modules' tests share.
-import ./card { Card, Setting }
+import ./card { Card, Positive, Setting }
 
 pub const sample_card = Card {
   min_holdoff_us: 2,
@@ -13,14 +13,27 @@ pub const sample_card = Card {
 type Few = Int where 0 <= it <= 6
 
 // Generates a card that has so few settings that a test can try them all.
-pub data SmallCard { min_holdoff: Few, holdoffs: Few, batches: Few, interrupt: Few, packet: Few }
+pub data SmallCard {
+  min_holdoff: Few,
+  holdoffs: Few,
+  batches: Few,
+  vector: Few,
+  interrupt: Few,
+  packet: Few,
+}
+
+// The tests' queues receive up to 2,550,000 packets a second, in steps of 10,000. Some of these
+// divide those rates exactly, and some just miss.
+const vector_packet_rates: [Positive; 7] = [
+  1_000_000, 10_000, 19_999, 333_333, 640_000, 1_275_001, 4_294_967_295,
+]
 
 pub fn SmallCard.card(self) -> Card {
   Card {
     min_holdoff_us: @min_holdoff,
     max_holdoff_us: @min_holdoff + @holdoffs * 4,
     max_batch: @batches + 1,
-    vector_packet_rate: 1_000_000,
+    vector_packet_rate: vector_packet_rates[@vector],
     interrupt_us: @interrupt,
     packet_ns: @packet * 400,
   }
