@@ -1,4 +1,5 @@
 import ./budget { Ledger }
+import ./model { Contest }
 import ./samples { SmallCard, all_settings, sample_card }
 
 // It needs one vector and 45,969 interrupts a second.
@@ -68,21 +69,11 @@ fn lowest_latency(card: Card, queue: Queue, room: Share) -> Size? {
     .min()
 }
 
-// Finds the least that a queue needs to meet its target by trying every setting.
-fn least_need(card: Card, queue: Queue) -> Share? {
-  load = card.load(queue.packet_rate)
-  rate = try all_settings(card)
-    .filter(setting => card.worst_latency_us(setting) <= queue.target_us)
-    .map(setting => load.worst_rate(setting))
-    .min()
-  Share { vectors: load.vectors, rate }
-}
-
 fn check_reason(card: Card, queue: Queue, reason: Reason, left: Share) {
   match reason {
-    :too_tight => expect least_need(card, queue) is none
+    :too_tight => expect model.cheapest(card, queue) is none
     :short(shortage, need) => {
-      expect need == least_need(card, queue)
+      expect need == model.cheapest(card, queue)?.share
       expect (shortage is :vectors | :both) == (need.vectors > left.vectors)
       expect (shortage is :rate | :both) == (need.rate > left.rate)
     }
@@ -96,7 +87,7 @@ fn check_outcome(card: Card, queue: Queue, outcome: Outcome, held: Share?, plan:
       expect all_settings(card).has(setting)
       expect latency_us == card.worst_latency_us(setting) and latency_us <= queue.target_us
       expect share == Share { vectors: load.vectors, rate: load.worst_rate(setting) }
-      expect share == least_need(card, queue)
+      expect share == model.cheapest(card, queue)?.share
       expect held == share
     }
     :unmet(Unmet { reason, best, best_alone }) => {
@@ -149,4 +140,22 @@ test "any plan keeps every rule" (small: SmallCard, few: FewQueues, vectors: u8,
 
   supply = Share { vectors: Int(vectors) % 8, rate: Int(interrupts) * 10_000 }
   check_simulated_plan(small.card(), supply, queues)
+}
+
+test "any plan with a tight budget keeps every rule" (small: SmallCard, contest: Contest) {
+  card = small.card()
+  check_simulated_plan(card, contest.supply(card), contest.queues(card))
+}
+
+test "in listed order, any plan is what planning one queue at a time gives" (
+  small: SmallCard,
+  contest: Contest,
+) {
+  card = small.card()
+  supply = contest.supply(card)
+  queues = contest.queues(card)
+  with Budget = Ledger.new(supply) {
+    expect simulate(() => plan(card, queues, :as_listed))
+      == model.plan_in_order(card, supply, queues)
+  }
 }
