@@ -53,6 +53,8 @@ pub fn Card.worst_latency_us(self, setting: Setting) -> Size {
 pub data Load { packet_rate: Amount, vectors: Positive }
 
 pub fn Card.load(self, packet_rate: Amount) -> Load {
+  claim result.packet_rate == packet_rate and result.vectors == @vectors_for(packet_rate)
+
   Load { packet_rate, vectors: @vectors_for(packet_rate) }
 }
 

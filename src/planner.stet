@@ -29,6 +29,35 @@ pub type Order =
 // How a queue's search and reservation ended.
 type Attempt = granted(Schedule) | refused(need: Share) | no_setting
 
+// The card accepts the setting, and the latency and the share are what that setting gives this
+// queue.
+spec fn is_accurate(card: Card, queue: Queue, schedule: Schedule) -> Bool {
+  load = card.load(queue.packet_rate)
+  card.accepts(schedule.setting)
+    and schedule.latency_us == card.worst_latency_us(schedule.setting)
+    and schedule.share.vectors == load.vectors
+    and schedule.share.rate == load.worst_rate(schedule.setting)
+}
+
+spec fn meets_target(card: Card, queue: Queue, setting: Setting) -> Bool {
+  card.accepts(setting) and card.worst_latency_us(setting) <= queue.target_us
+}
+
+// The schedule meets the queue's target. No setting that does costs less, and none that costs as
+// little is faster.
+spec fn is_cheapest(card: Card, queue: Queue, schedule: Schedule) -> Bool {
+  load = card.load(queue.packet_rate)
+  is_accurate(card, queue, schedule)
+    and schedule.latency_us <= queue.target_us
+    and every other: Setting {
+      if meets_target(card, queue, other) {
+        schedule.share.rate < load.worst_rate(other)
+          or (schedule.share.rate == load.worst_rate(other)
+            and schedule.latency_us <= card.worst_latency_us(other))
+      }
+    }
+}
+
 fn schedule(card: Card, load: Load, setting: Setting) -> Schedule {
   share = Share { vectors: load.vectors, rate: load.worst_rate(setting) }
   Schedule { setting, latency_us: card.worst_latency_us(setting), share }
@@ -36,6 +65,11 @@ fn schedule(card: Card, load: Load, setting: Setting) -> Schedule {
 
 // Returns the schedule that a queue asks for, or none if no setting meets its target.
 fn wanted_schedule(card: Card, queue: Queue) -> Schedule? {
+  claim if result is some(wanted) { is_cheapest(card, queue, wanted) }
+  claim if result is none {
+    every setting: Setting { not meets_target(card, queue, setting) }
+  }
+
   load = card.load(queue.packet_rate)
   schedule(card, load, try search.plan_queue(card, load, queue.target_us))
 }
@@ -85,6 +119,13 @@ fn outcome(card: Card, queue: Queue, attempt: Attempt, supply: Share, left: Shar
 
 // Nothing may have been reserved from the Budget yet.
 pub fn plan(card: Card, queues: [Queue], order: Order) -> Plan {
+  claim result.outcomes.size == queues.size
+
+  // Rule 3: a planned queue meets its own target, and its row gives that setting's true cost.
+  claim every at, queue in queues {
+    if result.outcomes[at] is :planned(schedule) { is_cheapest(card, queue, schedule) }
+  }
+
   supply = Budget.left()
   positions = List.filled_by(queues.size, position => position)
   attempts = match order {
@@ -95,8 +136,17 @@ pub fn plan(card: Card, queues: [Queue], order: Order) -> Plan {
     }
   }
 
+  prove every at in 0..queues.size { positions[at] == at }
+  prove every at, queue in queues {
+    if attempts[at] is :granted(schedule) { wanted_schedule(card, queue) == schedule }
+  }
+
   // An unmet queue's best latency is only known once every other queue has reserved.
   left = Budget.left()
   outcomes = cores.map(positions, at => outcome(card, queues[at], attempts[at], supply, left))
+  prove every at in 0..queues.size {
+    if outcomes[at] is :planned(schedule) { attempts[at] == :granted(schedule) }
+  }
+
   Plan { outcomes, supply, left }
 }
