@@ -9,6 +9,8 @@ pub type Shortage = vectors | rate | both
 // Returns what this share has too little of to cover `need`, or none if it has enough.
 pub fn Share.shortage(self, need: Share) -> Shortage? {
   claim (result is none) == (need.vectors <= @vectors and need.rate <= @rate)
+  claim (result is some(:vectors | :both)) == (need.vectors > @vectors)
+  claim (result is some(:rate | :both)) == (need.rate > @rate)
 
   match (need.vectors > @vectors, need.rate > @rate) {
     (false, false) => none

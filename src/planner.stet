@@ -58,6 +58,36 @@ spec fn is_cheapest(card: Card, queue: Queue, schedule: Schedule) -> Bool {
     }
 }
 
+spec fn fits(card: Card, queue: Queue, setting: Setting, room: Share) -> Bool {
+  load = card.load(queue.packet_rate)
+  card.accepts(setting) and load.vectors <= room.vectors and load.worst_rate(setting) <= room.rate
+}
+
+// The schedule can be had within `room` and can't be beaten there. It's none only if nothing fits.
+spec fn is_fastest(card: Card, queue: Queue, room: Share, best: Schedule?) -> Bool {
+  match best {
+    none => every setting: Setting { not fits(card, queue, setting, room) }
+    some(schedule) => is_accurate(card, queue, schedule)
+      and fits(card, queue, schedule.setting, room)
+      and every other: Setting {
+        if fits(card, queue, other, room) { schedule.latency_us <= card.worst_latency_us(other) }
+      }
+  }
+}
+
+// A need is what the queue's cheapest schedule costs, and the shortage names each budget that has
+// less than that left.
+spec fn is_true_reason(card: Card, queue: Queue, reason: Reason, left: Share) -> Bool {
+  match reason {
+    :too_tight => every setting: Setting { not meets_target(card, queue, setting) }
+    :short(shortage, need) => wanted_schedule(card, queue) is some(wanted)
+      and is_cheapest(card, queue, wanted)
+      and need == wanted.share
+      and (shortage is :vectors | :both) == (need.vectors > left.vectors)
+      and (shortage is :rate | :both) == (need.rate > left.rate)
+  }
+}
+
 fn schedule(card: Card, load: Load, setting: Setting) -> Schedule {
   share = Share { vectors: load.vectors, rate: load.worst_rate(setting) }
   Schedule { setting, latency_us: card.worst_latency_us(setting), share }
@@ -76,28 +106,24 @@ fn wanted_schedule(card: Card, queue: Queue) -> Schedule? {
 
 // Returns the schedule with the lowest latency that fits in `room`, or none if none fits.
 fn best_schedule(card: Card, queue: Queue, room: Share) -> Schedule? {
-  spec asked = card.load(queue.packet_rate)
-  claim if result is some(best) {
-    card.accepts(best.setting)
-      and best.latency_us == card.worst_latency_us(best.setting)
-      and asked.vectors <= room.vectors
-      and asked.worst_rate(best.setting) <= room.rate
-  }
-
-  claim every other: Setting {
-    if card.accepts(other)
-        and asked.vectors <= room.vectors
-        and asked.worst_rate(other) <= room.rate {
-      result is some(best) and best.latency_us <= card.worst_latency_us(other)
-    }
-  }
+  claim is_fastest(card, queue, room, result)
 
   load = card.load(queue.packet_rate)
   if load.vectors > room.vectors { return none }
   schedule(card, load, try search.fastest_within(card, load, room.rate))
 }
 
+spec fn is_attempt_at(wanted: Schedule?, attempt: Attempt) -> Bool {
+  match attempt {
+    :granted(schedule) => wanted == schedule
+    :refused(need) => wanted?.share == need
+    :no_setting => wanted is none
+  }
+}
+
 fn try_to_reserve(position: Int, wanted: Schedule?) -> Attempt {
+  claim is_attempt_at(wanted, result)
+
   schedule = wanted else return :no_setting
   if budget.reserve(position, schedule.share) {
     :granted(schedule)
@@ -106,7 +132,39 @@ fn try_to_reserve(position: Int, wanted: Schedule?) -> Attempt {
   }
 }
 
+fn positions(queues: [Queue]) -> List<Int> {
+  claim result.size == queues.size and every at, position in result { position == at }
+
+  List.filled_by(queues.size, position => position)
+}
+
+// Has each queue search for its schedule and try to reserve it.
+fn attempt_all(card: Card, queues: [Queue], order: Order) -> List<Attempt> {
+  claim result.size == queues.size
+  claim every at, queue in queues { is_attempt_at(wanted_schedule(card, queue), result[at]) }
+
+  match order {
+    :as_ready =>
+      cores.map(positions(queues), at => try_to_reserve(at, wanted_schedule(card, queues[at])))
+    :as_listed => {
+      wanted = cores.map(queues, queue => wanted_schedule(card, queue))
+      positions(queues).map(at => try_to_reserve(at, wanted[at]))
+    }
+  }
+}
+
 fn outcome(card: Card, queue: Queue, attempt: Attempt, supply: Share, left: Share) -> Outcome {
+  claim match result {
+    :planned(schedule) => attempt == :granted(schedule)
+    :unmet(unmet) => attempt is not :granted(_)
+      and is_fastest(card, queue, left, unmet.best)
+      and is_fastest(card, queue, supply, unmet.best_alone)
+  }
+
+  claim if result is :unmet(unmet) and is_attempt_at(wanted_schedule(card, queue), attempt) {
+    is_true_reason(card, queue, unmet.reason, left)
+  }
+
   reason: Reason = match attempt {
     :granted(schedule) => return :planned(schedule)
     :refused(need) => :short(left.shortage(need) else panic("no reservation is given back"), need)
@@ -126,27 +184,35 @@ pub fn plan(card: Card, queues: [Queue], order: Order) -> Plan {
     if result.outcomes[at] is :planned(schedule) { is_cheapest(card, queue, schedule) }
   }
 
-  supply = Budget.left()
-  positions = List.filled_by(queues.size, position => position)
-  attempts = match order {
-    :as_ready => cores.map(positions, at => try_to_reserve(at, wanted_schedule(card, queues[at])))
-    :as_listed => {
-      wanted = cores.map(queues, queue => wanted_schedule(card, queue))
-      positions.map(at => try_to_reserve(at, wanted[at]))
+  // Rule 5: no setting would give an unmet queue its target from what's left.
+  claim every at, queue in queues {
+    if result.outcomes[at] is :unmet(_) {
+      every setting: Setting {
+        not (meets_target(card, queue, setting) and fits(card, queue, setting, result.left))
+      }
     }
   }
 
-  prove every at in 0..queues.size { positions[at] == at }
-  prove every at, queue in queues {
-    if attempts[at] is :granted(schedule) { wanted_schedule(card, queue) == schedule }
+  // Rule 6: both of its best latencies can be had, and can't be beaten.
+  claim every at, queue in queues {
+    if result.outcomes[at] is :unmet(unmet) {
+      is_fastest(card, queue, result.left, unmet.best)
+        and is_fastest(card, queue, result.supply, unmet.best_alone)
+    }
   }
+
+  claim every at, queue in queues {
+    if result.outcomes[at] is :unmet(unmet) {
+      is_true_reason(card, queue, unmet.reason, result.left)
+    }
+  }
+
+  supply = Budget.left()
+  attempts = attempt_all(card, queues, order)
 
   // An unmet queue's best latency is only known once every other queue has reserved.
   left = Budget.left()
-  outcomes = cores.map(positions, at => outcome(card, queues[at], attempts[at], supply, left))
-  prove every at in 0..queues.size {
-    if outcomes[at] is :planned(schedule) { attempts[at] == :granted(schedule) }
-  }
-
+  outcomes =
+    cores.map(positions(queues), at => outcome(card, queues[at], attempts[at], supply, left))
   Plan { outcomes, supply, left }
 }
