@@ -25,13 +25,23 @@ pub type Ledger { supply: Share, unreserved: Share, held: Map<Int, Share> }
   claim @held.values().sum(share => share.vectors) + @unreserved.vectors == @supply.vectors
   claim @held.values().sum(share => share.rate) + @unreserved.rate == @supply.rate
 
+  // Nothing is given back, so a share that didn't fit never will.
+  claim every method {
+    @unreserved.vectors <= old @unreserved.vectors and @unreserved.rate <= old @unreserved.rate
+  }
+
 pub fn Ledger.new(supply: Share) -> Ledger {
   claim result.supply == supply and result.held.is_empty()
 
   Ledger { supply, unreserved: supply, held: Map() }
 }
 
-pub fn Ledger.left(self) -> Share { @unreserved }
+pub fn Ledger.left(self) -> Share {
+  claim result.vectors == @supply.vectors - @held.values().sum(share => share.vectors)
+  claim result.rate == @supply.rate - @held.values().sum(share => share.rate)
+
+  @unreserved
+}
 
 pub fn Ledger.holdings(self) -> Map<Int, Share> { @held }
 

@@ -8,6 +8,9 @@ import ./planner { Queue }
 import ./queue_file
 import ./report
 
+// Any other caller would be outside the atomic block, and could race.
+claim never uses Budget.hold except [budget.reserve]
+
 const exit_all_planned = 0
 const exit_some_unmet = 1
 const exit_bad_input = 2

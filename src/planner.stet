@@ -123,6 +123,8 @@ spec fn is_attempt_at(wanted: Schedule?, attempt: Attempt) -> Bool {
 
 fn try_to_reserve(position: Int, wanted: Schedule?) -> Attempt {
   claim is_attempt_at(wanted, result)
+  claim Budget.hold.calls.size == if result is :granted(_) { 1 } else { 0 }
+  claim if result is :granted(schedule) { Budget.hold(position, schedule.share) called }
 
   schedule = wanted else return :no_setting
   if budget.reserve(position, schedule.share) {
@@ -142,6 +144,11 @@ fn positions(queues: [Queue]) -> List<Int> {
 fn attempt_all(card: Card, queues: [Queue], order: Order) -> List<Attempt> {
   claim result.size == queues.size
   claim every at, queue in queues { is_attempt_at(wanted_schedule(card, queue), result[at]) }
+  claim every at, attempt in result {
+    if attempt is :granted(schedule) { Budget.hold(at, schedule.share) called }
+  }
+
+  claim Budget.hold.calls.size == result.count(attempt => attempt is :granted(_))
 
   match order {
     :as_ready =>
@@ -206,6 +213,19 @@ pub fn plan(card: Card, queues: [Queue], order: Order) -> Plan {
       is_true_reason(card, queue, unmet.reason, result.left)
     }
   }
+
+  // Rules 1 and 2: what the ledger is charged for a queue is what its cheapest schedule costs.
+  claim before Budget.hold(at, share) {
+    0 <= at < queues.size and share == wanted_schedule(card, queues[at])?.share
+  }
+
+  // Each planned queue is charged the share that the plan shows for it.
+  claim every at, outcome in result.outcomes {
+    if outcome is :planned(schedule) { Budget.hold(at, schedule.share) called }
+  }
+
+  // Rule 4: those are all the charges, so none is for an unmet queue.
+  claim Budget.hold.calls.size == result.outcomes.count(outcome => outcome is :planned(_))
 
   supply = Budget.left()
   attempts = attempt_all(card, queues, order)
