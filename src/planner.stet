@@ -18,8 +18,18 @@ pub data Unmet { reason: Reason, best: Schedule?, best_alone: Schedule? }
 
 pub type Outcome = planned(Schedule) | unmet(Unmet)
 
-// There's an outcome for each queue, in the same order.
+fn Outcome.share(self) -> Share {
+  match self {
+    :planned(schedule) => schedule.share
+    :unmet(_) => Share { vectors: 0, rate: 0 }
+  }
+}
+
+// There's an outcome for each queue, in the same order. A proof can't follow the shared ledger from
+// one call to the next, so the totals are checked when a plan is made.
 pub data Plan { outcomes: List<Outcome>, supply: Share, left: Share }
+  where outcomes.sum(outcome => outcome.share().vectors) == supply.vectors - left.vectors
+    and outcomes.sum(outcome => outcome.share().rate) == supply.rate - left.rate
 
 // Which queue reserves first, which only matters if the budget is too small for them all.
 pub type Order =
@@ -186,6 +196,10 @@ fn outcome(card: Card, queue: Queue, attempt: Attempt, supply: Share, left: Shar
 pub fn plan(card: Card, queues: [Queue], order: Order) -> Plan {
   claim result.outcomes.size == queues.size
 
+  // Rules 1 and 2 of NOTES.md, which hold because of Plan's check.
+  claim result.outcomes.sum(outcome => outcome.share().vectors) <= result.supply.vectors
+  claim result.outcomes.sum(outcome => outcome.share().rate) <= result.supply.rate
+
   // Rule 3: a planned queue meets its own target, and its row gives that setting's true cost.
   claim every at, queue in queues {
     if result.outcomes[at] is :planned(schedule) { is_cheapest(card, queue, schedule) }
@@ -214,7 +228,7 @@ pub fn plan(card: Card, queues: [Queue], order: Order) -> Plan {
     }
   }
 
-  // Rules 1 and 2: what the ledger is charged for a queue is what its cheapest schedule costs.
+  // What the ledger is charged for a queue is what its cheapest schedule costs.
   claim before Budget.hold(at, share) {
     0 <= at < queues.size and share == wanted_schedule(card, queues[at])?.share
   }

@@ -54,6 +54,7 @@ test "a table with no rows is left out" {
 }
 
 test "a name can't send control characters to the terminal" {
-  plan = Plan { outcomes: [:planned(schedule_with(50))], supply, left: supply }
+  left = Share { vectors: 1, rate: 14_031 }
+  plan = Plan { outcomes: [:planned(schedule_with(50))], supply, left }
   expect render([queue_named("a\n\u{1b}b")], plan).contains("a\u{fffd}\u{fffd}b")
 }
