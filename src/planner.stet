@@ -144,6 +144,15 @@ fn try_to_reserve(position: Int, wanted: Schedule?) -> Attempt {
   }
 }
 
+fn reserve_in_order(wanted: [Schedule?]) -> List<Attempt> {
+  // A queue's turn comes once every earlier queue has had its own, and before any later one's.
+  claim before try_to_reserve(position, _) { position == try_to_reserve.calls.size }
+
+  var attempts = List<Attempt>()
+  for at, schedule in wanted { attempts.push(try_to_reserve(at, schedule)) }
+  attempts
+}
+
 fn positions(queues: [Queue]) -> List<Int> {
   claim result.size == queues.size and every at, position in result { position == at }
 
@@ -160,13 +169,12 @@ fn attempt_all(card: Card, queues: [Queue], order: Order) -> List<Attempt> {
 
   claim Budget.hold.calls.size == result.count(attempt => attempt is :granted(_))
 
+  claim if order is :as_listed { reserve_in_order called }
+
   match order {
     :as_ready =>
       cores.map(positions(queues), at => try_to_reserve(at, wanted_schedule(card, queues[at])))
-    :as_listed => {
-      wanted = cores.map(queues, queue => wanted_schedule(card, queue))
-      positions(queues).map(at => try_to_reserve(at, wanted[at]))
-    }
+    :as_listed => reserve_in_order(cores.map(queues, queue => wanted_schedule(card, queue)))
   }
 }
 
@@ -240,6 +248,8 @@ pub fn plan(card: Card, queues: [Queue], order: Order) -> Plan {
 
   // Rule 4: those are all the charges, so none is for an unmet queue.
   claim Budget.hold.calls.size == result.outcomes.count(outcome => outcome is :planned(_))
+
+  claim if order is :as_listed { reserve_in_order called }
 
   supply = Budget.left()
   attempts = attempt_all(card, queues, order)
