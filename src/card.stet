@@ -96,3 +96,19 @@ pub proof fn no_traffic_is_worse(
   prove by_timer <= timer_rate * seconds
   prove (timer_rate * (batch - 1) + load.packet_rate) * seconds <= rate * batch * seconds
 }
+
+// The worst-case rate isn't padded, which would refuse queues that fit. Those same two facts allow
+// a second that has this many interrupts, less one for each of the two divisions that round up.
+pub proof fn worst_rate_is_tight(load: Load, setting: Setting) {
+  spec by_timer = if setting.holdoff_us == 0 {
+    load.packet_rate
+  } else {
+    min(load.vectors * 1_000_000 / setting.holdoff_us, load.packet_rate)
+  }
+
+  spec by_counter = (load.packet_rate - by_timer) / setting.batch
+
+  claim by_timer * setting.holdoff_us <= load.vectors * 1_000_000
+  claim by_timer + by_counter * setting.batch <= load.packet_rate
+  claim load.worst_rate(setting) <= by_timer + by_counter + 2
+}
