@@ -70,6 +70,8 @@ fn shortest_holdoff(card: Card, load: Load, batch: Batch, max_rate: Amount) -> A
 // Returns the setting with the lowest worst-case latency of all that stay within `max_rate`
 // interrupts a second, or none if there's no such setting.
 pub fn fastest_within(card: Card, load: Load, max_rate: Amount) -> Setting? {
+  claim never panics
+  claim terminates
   claim if result is some(found) { is_within(card, load, found, max_rate) }
   claim every other: Setting {
     if is_within(card, load, other, max_rate) {
@@ -141,6 +143,8 @@ fn quietest_meeting(card: Card, load: Load, target_us: Amount) -> Setting? {
 // few interrupts as it can, to leave the most for other queues, and holds packets back no longer
 // than that takes.
 pub fn plan_queue(card: Card, load: Load, target_us: Amount) -> Setting? {
+  claim never panics
+  claim terminates
   claim if result is some(plan) {
     card.min_holdoff_us <= plan.holdoff_us <= card.max_holdoff_us
       and plan.batch <= card.max_batch
