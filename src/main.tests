@@ -1,5 +1,8 @@
 // These tests run the real main on a simulated machine.
 import server/scenarios { CommandResult, run_command, start_command }
+import ./model { Contest }
+import ./planner { Plan, Reason, Schedule }
+import ./samples { SmallCard }
 
 const web = "name,packet_rate,target_us\nweb,800000,50\n"
 
@@ -60,6 +63,81 @@ test "each option of the card reaches the plan" with scenarios {
     output = run_command("--vectors 4 --ceiling 200000 {card}", input: web + "idle,0,50\n").stdout
     expect output.lines()[1].words().list().join(" ") == "web 50 us 28 us 20 us 10 2 170,000"
     expect output.lines()[2].words().list().join(" ") == "idle 50 us 11 us 7 us 1 1 0"
+  })
+}
+
+fn options_for(card: Card, supply: Share) -> Text {
+  "--vectors {supply.vectors} --ceiling {supply.rate} --min-holdoff-us {card.min_holdoff_us}"
+    + " --max-holdoff-us {card.max_holdoff_us} --max-batch {card.max_batch}"
+    + " --vector-packet-rate {card.vector_packet_rate} --interrupt-us {card.interrupt_us}"
+    + " --packet-ns {card.packet_ns}"
+}
+
+fn best_words(best: Schedule?) -> Text {
+  if best is some(schedule) { "{schedule.latency_us} us" } else { "none" }
+}
+
+fn why_words(reason: Reason) -> Text {
+  :short(shortage, need) = reason else return "no setting is that fast"
+  vectors = if need.vectors == 1 { "1 vector" } else { "{need.vectors} vectors" }
+  match shortage {
+    :vectors => "needs {vectors}"
+    :rate => "needs {need.rate} interrupts/s"
+    :both => "needs {vectors} and {need.rate} interrupts/s"
+  }
+}
+
+// Returns the lines that a plan should print, with single spaces and no commas.
+fn expected_lines(queues: [Queue], plan: Plan) -> List<Text> {
+  var planned = List<Text>(), unmet = List<Text>(), vectors = 0, rate = 0
+  for at, queue in queues {
+    start = "{queue.name} {queue.target_us} us"
+    match plan.outcomes[at] {
+      :planned(Schedule { setting, latency_us, share }) => {
+        times = "{latency_us} us {setting.holdoff_us} us"
+        planned.push("{start} {times} {setting.batch} {share.vectors} {share.rate}")
+        vectors += share.vectors
+        rate += share.rate
+      }
+      :unmet(details) => {
+        latencies = "{best_words(details.best)} {best_words(details.best_alone)}"
+        unmet.push("{start} {latencies} {why_words(details.reason)}")
+      }
+    }
+  }
+
+  table_lines("Planned target latency holdoff batch vectors interrupts/s", planned)
+    + table_lines("Unmet target best best alone why", unmet)
+    + [
+      "Queues: {planned.size} planned {unmet.size} unmet",
+      "Vectors: {vectors} of {plan.supply.vectors} reserved {plan.left.vectors} left",
+      "Interrupts/s: {rate} of {plan.supply.rate} reserved {plan.left.rate} left",
+    ]
+}
+
+fn table_lines(heading: Text, rows: List<Text>) -> List<Text> {
+  if rows.is_empty() { [] } else { [heading] + rows + [""] }
+}
+
+test "with --in-order, any list prints what planning one queue at a time gives" (
+  small: SmallCard,
+  contest: Contest,
+) with scenarios {
+  card = small.card()
+  supply = contest.supply(card)
+  queues = contest.queues(card)
+  plan = model.plan_in_order(card, supply, queues)
+  rows = queues.map(queue => "{queue.name},{queue.packet_rate},{queue.target_us}\n")
+  input = "name,packet_rate,target_us\n" + rows.join("")
+  with_tool(() => {
+    result =
+      simulate(only: [], () => run_command("--in-order {options_for(card, supply)}", input: input))
+    printed = result.stdout.replace(",", "")
+    expect printed.lines().map(line => line.words().list().join(" "))
+      == expected_lines(queues, plan)
+    expect result.exit_code
+      == if plan.outcomes.any(outcome => outcome is :unmet(_)) { 1 } else { 0 }
+    expect result.stderr == ""
   })
 }
 
