@@ -43,6 +43,45 @@ expect_exit 1 many.csv --vectors 12345 --ceiling 919380000 --in-order
 seq 12345 | sed 's/^/rx/' > expected
 sed -n '2,12346s/ .*//p' out | diff expected -
 
+# Queues of many sizes race for each budget in turn. Whoever wins, the printed rows have to keep the
+# rules, by README.md's formulas for the default card.
+awk 'BEGIN {
+  print "name,packet_rate,target_us"
+  for (at = 1; at <= 20000; at++) print "rx" at "," at * 7919 % 3000001 "," at * 31 % 1201
+}' > mixed.csv
+
+expect_rules() {
+  expect_exit 1 mixed.csv --vectors "$1" --ceiling "$2"
+  tr , ' ' < mixed.csv > queues
+  tr -d , < out | awk -v supply="$1" -v ceiling="$2" '
+    function up(amount, by) { return int((amount + by - 1) / by) }
+    function check(holds, what) { if (!holds) { print what ": " $0; failed = 1; exit } }
+
+    NR == FNR { packets[$1] = $2; target[$1] = $3; next }
+    /^(Planned|Unmet) / { table = $1 }
+    /^rx/ { rows++; check(!seen[$1]++ && $2 == target[$1], "a wrong or repeated row") }
+
+    /^rx/ && table == "Planned" {
+      latency = $4; holdoff = $6; batch = $8
+      check(2 <= holdoff && holdoff <= 1000 && 1 <= batch && batch <= 256, "out of range")
+      check(latency == holdoff + 5 + up(batch * 250, 1000) && latency <= $2, "a wrong latency")
+      check($9 == up(packets[$1], 1000000), "the wrong number of vectors")
+      timer = up($9 * 1000000, holdoff)
+      if (timer > packets[$1]) timer = packets[$1]
+      check($10 == timer + up(packets[$1] - timer, batch), "a wrong rate")
+      vectors += $9; rate += $10
+    }
+
+    /^rx/ && table == "Unmet" { check($4 == "none" || $4 > $2, "it could have been planned") }
+    /^Vectors:/ { check($2 == vectors && vectors <= supply, "a wrong total") }
+    /^Interrupts/ { check($2 == rate && rate <= ceiling, "a wrong total") }
+    END { if (!failed) check(rows == 20000 && vectors > 0, "rows are missing"); exit failed }
+  ' queues -
+}
+
+expect_rules 20000 4294967295
+expect_rules 60000 200000000
+
 # Every number at its limit.
 most=4294967295
 queues 8 $most $most > largest.csv
