@@ -29,6 +29,7 @@
   backlog on the host.
 - Queue names can't be blank or repeated. Upper and lower case are different.
 - Columns may come in any order. Other columns, blank lines and spaces around a cell are ignored.
+  None of the three columns that are read may appear twice.
 - One bad row refuses the whole file, and nothing is planned. A header with no rows is an empty plan.
 - Each table lists its queues in the order of the file.
 - An unmet queue's `why` gives its whole need of each budget that's too small once planning has ended.

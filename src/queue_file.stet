@@ -10,32 +10,55 @@ type Name = Text where not it.is_blank(), "can't be blank"
 data Row { name: Name, packet_rate: Amount, target_us: Amount }
 Row is csv.Csv
 
-pub type Problem = not_utf8 | missing_column(Text) | repeated_name(line: Int, name: Text)
+pub type Problem =
+  | not_utf8
+  | missing_column(Text)
+  | repeated_column(Text)
+  | repeated_name(line: Int, name: Text)
 
 Problem is Shown {
   fn text(self) -> LogLine {
     match self {
       :not_utf8 => "the list of queues isn't UTF-8"
       :missing_column(column) => "the header row has no column named {column}"
+      :repeated_column(column) => "the header row has more than one column named {column}"
       :repeated_name(line, name) => "there's already a queue named {name}, on line {line}"
     }
   }
 }
 
+fn check_header(names: [Text]) {
+  for column in columns {
+    count = names.count(name => name.trim() == column)
+    if count == 0 { fail Problem.missing_column(column) }
+    if count > 1 { fail Problem.repeated_column(column) }
+  }
+}
+
 pub fn parse(contents: [u8]) -> List<Queue> {
   text = contents.utf8() else fail Problem.not_utf8
-  var reader = csv.named_reader(text, ',')
-  reader.rename_columns(column => column.trim())
-  for column in columns {
-    if not reader.names.has(column) { fail Problem.missing_column(column) }
-  }
+  var reader = csv.named_line_reader_with(csv.Options {
+    leniency: csv.Leniency { trim_around_quotes: true },
+    header_rules: csv.HeaderRules { duplicate_names: :first },
+    max_row_bytes: Size.max_items(),
+  })
 
   var queues = List<Queue>(), names = Set<Text>()
-  while reader.next() {
+  for line in text.lines() {
+    // The reader only skips a line that has nothing on it, and has to see it to keep count.
+    is_blank = line.is_blank() and not reader.is_mid_row()
+    had_header = not reader.names.is_empty()
+    step = reader.add_line(if is_blank { "" } else { line })
+    if step is :invalid(kind) { fail csv.ParseError { line: reader.error_line(), kind } }
+    if not had_header and not reader.names.is_empty() { check_header(reader.names) }
+    if step is not :row { continue }
+
     row = reader.decode<Row>(csv.RecordOptions { trim_cells: true })
     if not names.add(row.name) { fail Problem.repeated_name(reader.line, row.name) }
     queues.push(Queue { name: row.name, packet_rate: row.packet_rate, target_us: row.target_us })
   }
 
+  if reader.end() is :invalid(kind) { fail csv.ParseError { line: reader.error_line(), kind } }
+  check_header(reader.names)  // There may have been no header at all.
   queues
 }

@@ -12,6 +12,40 @@ test "columns may come in any order, with spaces and others beside them" {
   ]
 }
 
+test "a line of spaces is blank, and still counts as a line" {
+  expect parse(" \n{header}\t \r\na,1,2\n  ") == [Queue { name: "a", packet_rate: 1, target_us: 2 }]
+  expect complaint(" \n{header} \na,1,x\n") == "target_us: must be a whole number, on line 4"
+}
+
+test "spaces around a quoted cell are ignored" {
+  expect parse("packet_rate, \"name\" , target_us\n1, \"a,b\" , 2\n")
+    == [Queue { name: "a,b", packet_rate: 1, target_us: 2 }]
+}
+
+test "other columns may share a name, but one that's read may not" {
+  expect parse("note,name,packet_rate,target_us,note\nx,a,1,2,y\n")
+    == [Queue { name: "a", packet_rate: 1, target_us: 2 }]
+  expect complaint("name,packet_rate,target_us,{each("", " ")}target_us\na,1,2,3\n")
+    == "the header row has more than one column named target_us"
+}
+
+test "a byte-order mark is skipped, and a quoted name may span lines" {
+  expect parse("\u{feff}{header}\"a\n \nb\",1,2\n")[0].name == "a\n \nb"
+}
+
+test "a quote that's left open refuses the file, and doesn't drop its last queues" {
+  expect complaint("{header}a,1,2\n\"b,1,2\nc,1,2\n") == "a quote isn't closed, on line 3"
+  expect complaint("\"{header}a,1,2\n") == "a quote isn't closed, on line 1"
+}
+
+test "names that differ only in case are different" {
+  expect parse("{header}a,1,2\nA,1,2\n").map(queue => queue.name) == ["a", "A"]
+}
+
+test "text that isn't UTF-8 is refused" {
+  expect complaint(concat([header, [0xff], ",1,2\n"])) == "the list of queues isn't UTF-8"
+}
+
 test "a header alone is a list of no queues" { expect parse(header).is_empty() }
 
 test "a file without its header is refused" {
