@@ -24,7 +24,7 @@
 - Every number is whole, from 0 to 4,294,967,295, as in the card's 32-bit registers. A batch
   threshold is from 1 to 65,535, and `--vector-packet-rate` is at least 1.
 - Queues never share a vector, and a queue never takes more vectors than its packets need.
-- Of two settings with the same interrupt rate and latency, a queue gets the one with the smaller batch.
+- Of two settings with the same interrupt rate and latency, a queue gets the smaller batch.
 - `--interrupt-us` has to cover any wait behind earlier interrupts, since the planner doesn't model a
   backlog on the host.
 - Queue names can't be blank or repeated. Upper and lower case are different.

@@ -49,23 +49,44 @@ The worst traffic keeps every timer firing with lone packets, and sends the rest
 whole batches. With a holdoff of 0, every packet interrupts.
 
 ## What's proved, and what isn't
-**Proved,** for the card as src/card.stet models it:
-- Planning one queue gives a setting in the card's range whose worst-case latency meets the target.
-  It gives none only if no setting does.
-- No setting that meets the target has a lower interrupt rate, and none at that rate is faster.
-- The search for an unmet queue's best latency finds the lowest that fits the budget it's given.
-- In the long run, no mix of timer and batch interrupts is above a queue's worst-case rate.
-- A reservation records the queue's whole share if it fits what's left, and otherwise nothing.
-- The vectors and the rates that queues hold, plus what's left, add up to the supply and the ceiling,
-  and what's left is never negative. This relies on the check below.
+The proofs are about the card as src/card.stet models it. They start at the list of queues that was
+read, and stop at the finished plan, before it's printed. They hold whichever queues win the race.
 
-**Checked on every call:** the ledger stops the program sooner than record a share that doesn't fit,
-or a second share for one queue.
+**Proved of every finished plan:**
+- Each queue has one outcome. A planned queue has a setting in the card's range whose worst-case
+  latency meets its own target, and the plan gives that setting's latency, vectors and rate.
+- No setting that meets its target has a lower interrupt rate, and none at that rate is faster.
+- Each planned queue reserves exactly those vectors and that rate, once. An unmet queue reserves
+  nothing.
+- `no setting is that fast` is only given if no setting meets the target. Any other `why` gives the
+  least that the queue needs to meet it, and names just the budgets that have less than that left.
+- An unmet queue's `best` fits what the plan says is left, and no setting that fits is faster. The
+  same goes for `best alone` and the plan's whole supply. Either is `none` only if no setting fits.
+
+**Proved of the parts:**
+- The searches for a setting always end, and never overflow.
+- In the long run, no mix of timer and batch interrupts is above a queue's worst-case rate. That
+  rate is at most 2 a second above a mix that the timers and the packets allow.
+- A reservation records the queue's whole share if it fits what's left, and otherwise nothing. No
+  other code records a share, and none is given back.
+- The loop behind `--in-order` gives the queues their turns in the order of the list.
+
+**Checked on every call.** A proof can't follow the ledger that the cores share from one call to the
+next. So the program stops, and prints no plan, sooner than break one of these rules:
+- The ledger records no share that doesn't fit, and no second share for one queue. Given that, it's
+  proved that what the queues hold and what's left add up to the supply and the ceiling.
+- The planned queues' vectors and rates, plus what's left, add up to the supply and the ceiling. So
+  a plan never exceeds either.
+- A queue that was refused still doesn't fit once planning has ended. Given that, it's proved that
+  no setting meets an unmet queue's target with what's left.
 
 **Only tested:**
-- That queues which race never trip that check. Simulations try many orders, and check both budgets
-  at every step.
-- That the planner gives each search the right queue and budget, and reserves what its setting
-  costs. On small cards, whole plans are compared with trying every setting.
-- That the worst-case rate is no higher than it has to be, so that traffic can reach it.
-- `--in-order`, reading the input, and printing the plan.
+- That queues which race never trip those checks. Simulations try many orders, and check both
+  budgets at every step. A script races 20,000 queues on real cores, and checks the rows that are
+  printed.
+- That earlier queues win with `--in-order`, and how ties between settings are settled. On drawn
+  cards and lists, whole plans are compared with a plain planner's, which tries every setting.
+- That the card's options and the two budgets reach the plan, that it's printed faithfully, and the
+  exit code. The command's output is compared with the plain planner's too.
+- That packets can really arrive so as to reach the worst-case rate, which one example shows.
+- Reading the input.

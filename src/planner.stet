@@ -123,6 +123,7 @@ fn best_schedule(card: Card, queue: Queue, room: Share) -> Schedule? {
   schedule(card, load, try search.fastest_within(card, load, room.rate))
 }
 
+// The attempt reports the schedule that was wanted, whether or not it was granted.
 spec fn is_attempt_at(wanted: Schedule?, attempt: Attempt) -> Bool {
   match attempt {
     :granted(schedule) => wanted == schedule
@@ -204,7 +205,7 @@ fn outcome(card: Card, queue: Queue, attempt: Attempt, supply: Share, left: Shar
 pub fn plan(card: Card, queues: [Queue], order: Order) -> Plan {
   claim result.outcomes.size == queues.size
 
-  // Rules 1 and 2 of NOTES.md, which hold because of Plan's check.
+  // Rules 1 and 2 of NOTES.md, which follow from Plan's check, and keep it from being dropped.
   claim result.outcomes.sum(outcome => outcome.share().vectors) <= result.supply.vectors
   claim result.outcomes.sum(outcome => outcome.share().rate) <= result.supply.rate
 
@@ -230,6 +231,7 @@ pub fn plan(card: Card, queues: [Queue], order: Order) -> Plan {
     }
   }
 
+  // Its reason is true once planning has ended.
   claim every at, queue in queues {
     if result.outcomes[at] is :unmet(unmet) {
       is_true_reason(card, queue, unmet.reason, result.left)
