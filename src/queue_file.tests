@@ -57,6 +57,21 @@ test "two queues can't have the same name" {
   expect complaint("{header}a,1,2\nb,1,2\na ,3,4\n") == "there's already a queue named a, on line 4"
 }
 
+test "a name is repeated if it would look like an earlier one in the plan" {
+  (first, second) = each(
+    ("web", "web\u{a0}"),
+    ("web", "\u{feff}web"),
+    ("caf\u{e9}", "cafe\u{301}"),
+    ("rx\t0", "rx\u{1}0"),
+  )
+  expect parse("{header}{first},1,2\n{second},3,4\n") fails Problem.repeated_name(3, _)
+}
+
+test "a name is blank if nothing of it would show in the plan" {
+  expect complaint("{header}{each("\u{200e}", "\u{ad}")},1,2\n")
+    == "name: can't be blank, on line 2"
+}
+
 test "a bad cell is reported with its line and column" {
   expect complaint("{header}a,-1,2\n") == "packet_rate: must be from 0 to 4,294,967,295, on line 2"
   expect complaint("{header}a,1,4294967296\n")
