@@ -72,6 +72,46 @@ test "a name is blank if nothing of it would show in the plan" {
     == "name: can't be blank, on line 2"
 }
 
+// Each piece of a name is typed in one way, and looks another way in the plan.
+table Piece        | typed: Str | seen: Str {
+  lower            | "e"        | "e"
+  upper            | "E"        | "E"
+  accented         | "\u{e9}"   | "\u{e9}"
+  with_accent      | "e\u{301}" | "\u{e9}"
+  space            | " "        | " "
+  no_break_space   | "\u{a0}"   | " "
+  thin_space       | "\u{2009}" | " "
+  zero_width_space | "\u{200b}" | ""
+  byte_order_mark  | "\u{feff}" | ""
+  soft_hyphen      | "\u{ad}"   | ""
+  direction_mark   | "\u{200e}" | ""
+  escape           | "\u{1b}"   | "\u{fffd}"
+  right_to_left    | "\u{202e}" | "\u{fffd}"
+}
+
+type Pieces = List<Piece> where it.size <= 4
+type Names = List<Pieces> where it.size <= 4
+
+test "a list is accepted just if each name can be seen, and told from the others" (names: Names) {
+  typed = names.map(pieces => pieces.map(piece => piece.typed).join(""))
+  contents = header + typed.map(name => "{name},1,2\n").join("")
+  var seen = Set<Text>()
+  for at, pieces in names {
+    look = pieces.map(piece => piece.seen).join("")
+    if look.trim().is_empty() {
+      expect complaint(contents) == "name: can't be blank, on line {at + 2}"
+      return
+    }
+
+    if not seen.add(look.trim()) {
+      expect parse(contents) fails Problem.repeated_name(line, _) and line == at + 2
+      return
+    }
+  }
+
+  expect parse(contents).map(queue => queue.name) == typed.map(name => "{name.trim()}")
+}
+
 test "a bad cell is reported with its line and column" {
   expect complaint("{header}a,-1,2\n") == "packet_rate: must be from 0 to 4,294,967,295, on line 2"
   expect complaint("{header}a,1,4294967296\n")
