@@ -27,7 +27,9 @@
 - Of two settings with the same interrupt rate and latency, a queue gets the smaller batch.
 - `--interrupt-us` has to cover any wait behind earlier interrupts, since the planner doesn't model a
   backlog on the host.
-- Queue names can't be blank or repeated. Upper and lower case are different.
+- Queue names can't be blank or repeated, going by how they're printed. Invisible characters, the
+  kind of a space and how an accent is typed make no difference, and control characters all print as
+  U+FFFD. Upper and lower case are different, and so are like letters of different alphabets.
 - Columns may come in any order. Other columns, blank lines and spaces around a cell are ignored.
   None of the three columns that are read may appear twice.
 - One bad row refuses the whole file, and nothing is planned. A header with no rows is an empty plan.

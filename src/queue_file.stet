@@ -1,11 +1,12 @@
 // Reads the list of queues, which is CSV with a header row.
 import csv
 import ./card { Amount }
+import ./names { appearance }
 import ./planner { Queue }
 
 const columns = ["name", "packet_rate", "target_us"]
 
-type Name = Text where not it.is_blank(), "can't be blank"
+type Name = Text where not it.is_blank() and not appearance(it).is_empty(), "can't be blank"
 
 data Row { name: Name, packet_rate: Amount, target_us: Amount }
 Row is csv.Csv
@@ -27,9 +28,9 @@ Problem is Shown {
   }
 }
 
-fn check_header(names: [Text]) {
+fn check_header(header: [Text]) {
   for column in columns {
-    count = names.count(name => name.trim() == column)
+    count = header.count(name => name.trim() == column)
     if count == 0 { fail Problem.missing_column(column) }
     if count > 1 { fail Problem.repeated_column(column) }
   }
@@ -43,7 +44,7 @@ pub fn parse(contents: [u8]) -> List<Queue> {
     max_row_bytes: Size.max_items(),
   })
 
-  var queues = List<Queue>(), names = Set<Text>()
+  var queues = List<Queue>(), appearances = Set<Text>()
   for line in text.lines() {
     // The reader only skips a line that has nothing on it, and has to see it to keep count.
     is_blank = line.is_blank() and not reader.is_mid_row()
@@ -54,7 +55,10 @@ pub fn parse(contents: [u8]) -> List<Queue> {
     if step is not :row { continue }
 
     row = reader.decode<Row>(csv.RecordOptions { trim_cells: true })
-    if not names.add(row.name) { fail Problem.repeated_name(reader.line, row.name) }
+    if not appearances.add(appearance(row.name)) {
+      fail Problem.repeated_name(reader.line, row.name)
+    }
+
     queues.push(Queue { name: row.name, packet_rate: row.packet_rate, target_us: row.target_us })
   }
 
