@@ -58,3 +58,9 @@ test "a name can't send control characters to the terminal" {
   plan = Plan { outcomes: [:planned(schedule_with(50))], supply, left }
   expect render([queue_named("a\n\u{1b}b")], plan).contains("a\u{fffd}\u{fffd}b")
 }
+
+test "a long name doesn't make the other rows as long" {
+  plan = Plan { outcomes: List.filled(2, unmet_for(:too_tight, 70, 60)), supply, left: supply }
+  lines = render([queue_named("x".repeat(10_000)), queue_named("b")], plan).lines()
+  expect lines[2].starts_with("b ") and lines[2].size < 200
+}

@@ -92,6 +92,11 @@ expect_exit 1 largest.csv --vectors $most --ceiling $most --min-holdoff-us $most
   --max-holdoff-us $most --max-batch 65535 --interrupt-us $most --packet-ns $most
 expect_line 'Queues: 0 planned, 8 unmet'
 
+# Spaces around a column's name aren't read again for each queue, which would take minutes.
+{ printf '%5000000s' ''; cat many.csv; } > padded.csv
+timeout 30 "$PROGRAM" padded.csv --vectors 20000 --ceiling 919380000 > out \
+  || { echo "a padded header failed, or took too long"; exit 1; }
+
 # Output that's lost isn't mistaken for a plan.
 if [ -w /dev/full ]; then
   code=0
