@@ -64,3 +64,35 @@ test "a long name doesn't make the other rows as long" {
   lines = render([queue_named("x".repeat(10_000)), queue_named("b")], plan).lines()
   expect lines[2].starts_with("b ") and lines[2].size < 200
 }
+
+type NameSize = Int where 1 <= it <= 400
+data Entry { name_size: NameSize, is_planned: Bool }
+
+// Returns the rows of a plan in which each queue has the name that `name_of` gives it.
+fn rows_for(entries: [Entry], name_of: fn(Entry) -> Text) -> List<Text> {
+  planned = entries.count(entry => entry.is_planned)
+  plan = Plan {
+    outcomes: entries.map(entry => {
+      if entry.is_planned { :planned(schedule_with(50)) } else { unmet_for(:too_tight, 70, 60) }
+    }),
+    supply: Share { vectors: planned * 2, rate: planned * 45_969 },
+    left: Share { vectors: 0, rate: 0 },
+  }
+
+  output = render(entries.map(entry => queue_named(name_of(entry))), plan)
+  output.lines().filter(line => line.starts_with("x")).map(line => "{line}")
+}
+
+test "a row has its whole name and its cells, and no other name makes it long" (
+  entries: List<Entry>,
+) {
+  rows = rows_for(entries, entry => "x".repeat(entry.name_size))
+  short_rows = rows_for(entries, _ => "x")
+  expect rows.size == entries.size
+  for at, entry in entries.sorted_by(entry => not entry.is_planned) {
+    cells = short_rows[at][1..].trim()
+    expect rows[at].starts_with("x".repeat(entry.name_size) + "  ")
+    expect rows[at][entry.name_size..].trim() == cells
+    expect rows[at].size <= entry.name_size + cells.size + 100
+  }
+}

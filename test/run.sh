@@ -92,10 +92,31 @@ expect_exit 1 largest.csv --vectors $most --ceiling $most --min-holdoff-us $most
   --max-holdoff-us $most --max-batch 65535 --interrupt-us $most --packet-ns $most
 expect_line 'Queues: 0 planned, 8 unmet'
 
-# Spaces around a column's name aren't read again for each queue, which would take minutes.
-{ printf '%5000000s' ''; cat many.csv; } > padded.csv
-timeout 30 "$PROGRAM" padded.csv --vectors 20000 --ceiling 919380000 > out \
-  || { echo "a padded header failed, or took too long"; exit 1; }
+# A long cell changes nothing else in the plan, wherever it is, and isn't paid for again by each
+# queue, which would take minutes or gigabytes.
+sed '1s/$/,note/; 2,$s/$/,/' many.csv > noted.csv
+expect_exit 0 noted.csv --vectors 20000 --ceiling 919380000
+tr -s ' ' < out > expected
+
+# Puts $4 of the character $3 in front of the cell on line $1, in column $2.
+expect_same_plan() {
+  printf "%$4s\n" '' | tr ' ' "$3" > filler
+  awk -F , -v OFS=, -v line="$1" -v column="$2" '
+    NR == FNR { filler = $0; next }
+    FNR == line { $column = filler $column }
+    { print }
+  ' filler noted.csv > long.csv
+  timeout 30 "$PROGRAM" long.csv --vectors 20000 --ceiling 919380000 > out \
+    || { echo "line $1, column $2: it failed, or took too long"; exit 1; }
+  [ "$(wc -c < out)" -lt 4000000 ] || { echo "line $1, column $2: the plan is too large"; exit 1; }
+  tr -d '#' < out | tr -s ' ' | cmp expected -
+}
+
+expect_same_plan 2 1 '#' 10000
+for line in 1 2; do
+  expect_same_plan $line 4 '#' 5000000
+  for column in 1 2 3 4; do expect_same_plan $line $column ' ' 5000000; done
+done
 
 # Output that's lost isn't mistaken for a plan.
 if [ -w /dev/full ]; then
