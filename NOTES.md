@@ -33,5 +33,6 @@
 - Columns may come in any order. Other columns, blank lines and spaces around a cell are ignored.
   None of the three columns that are read may appear twice.
 - One bad row refuses the whole file, and nothing is planned. A header with no rows is an empty plan.
-- Each table lists its queues in the order of the file.
+- Each table lists its queues in the order of the file. A name that's wider than 80 columns is
+  printed whole, and pushes only its own row out of line.
 - An unmet queue's `why` gives its whole need of each budget that's too small once planning has ended.

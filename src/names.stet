@@ -2,7 +2,7 @@
 import unicode
 
 // Returns the name as a table shows it, on one line and safe to send to a terminal.
-fn printed(name: Str) -> Text { unicode.format_table([[name]], []).trim_suffix("\n") }
+pub fn printed(name: Str) -> Text { unicode.format_table([[name]], []).trim_suffix("\n") }
 
 // Returns the same text for names that differ only in invisible characters, in their kinds of
 // space, in the spaces around them, or in how an accent is typed.

@@ -1,7 +1,11 @@
 // Lays a plan out for people to read.
 import unicode
 import ./budget { Share, Shortage }
+import ./names
 import ./planner { Plan, Queue, Reason, Schedule, Unmet }
+
+// A wider name pushes its own row out of line, so that it can't make every other row as long.
+const max_name_width = 80
 
 const planned_heading: List<Text> = [
   "Planned", "target", "latency", "holdoff", "batch", "vectors", "interrupts/s",
@@ -71,15 +75,26 @@ pub fn render(queues: [Queue], plan: Plan) -> Text {
     }
   }
 
-  section(planned_heading, planned, [:left, :right, :right, :right, :right, :right, :right])
-    + section(unmet_heading, unmet, [:left, :right, :right, :right, :left])
+  section(planned_heading, planned, [:right, :right, :right, :right, :right, :right])
+    + section(unmet_heading, unmet, [:right, :right, :right, :left])
     + "Queues: {planned.size.with_commas()} planned, {unmet.size.with_commas()} unmet\n"
     + usage("Vectors", plan.supply.vectors, plan.left.vectors)
     + usage("Interrupts/s", plan.supply.rate, plan.left.rate)
 }
 
-// Returns a table and a blank line, or nothing if there are no rows.
-fn section(heading: List<Text>, rows: List<List<Text>>, alignments: [unicode.Align]) -> Text {
+// Returns a table and a blank line, or nothing if there are no rows. Each row begins with a name,
+// and `alignments` is for the cells after it.
+fn section(heading: List<Text>, take rows: List<List<Text>>, alignments: [unicode.Align]) -> Text {
   if rows.is_empty() { return "" }
-  unicode.format_table([heading] + rows, alignments) + "\n"
+  all_rows = [heading] + rows
+  labels = all_rows.map(row => names.printed(row[0]))
+  var width = 0
+  for label in labels {
+    width = max(width, min(unicode.display_width(label), max_name_width))
+  }
+
+  cells = unicode.format_table(all_rows.map(row => copy row[1..]), alignments)
+  var output = ""
+  for at, line in cells.lines() { output.add("{unicode.pad_end(labels[at], width)}  {line}\n") }
+  output + "\n"
 }

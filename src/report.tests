@@ -96,3 +96,11 @@ test "a row has its whole name and its cells, and no other name makes it long" (
     expect rows[at].size <= entry.name_size + cells.size + 100
   }
 }
+
+test "names line up by their width on the screen, as far as 80 columns" {
+  plan = Plan { outcomes: List.filled(4, unmet_for(:too_tight, 70, 60)), supply, left: supply }
+  queues = ["日本", "e\u{301}\u{200e}", "x".repeat(80), "x".repeat(81)].map(queue_named)
+  widths = render(queues, plan).lines()[1..5].map(line => unicode.display_width(line))
+  cells = "   55 us  70 us       60 us  no setting is that fast"
+  expect widths == [80, 80, 80, 81].map(name_width => name_width + cells.size)
+}
