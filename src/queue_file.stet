@@ -36,22 +36,38 @@ fn check_header(header: [Text]) {
   }
 }
 
-pub fn parse(contents: [u8]) -> List<Queue> {
-  text = contents.utf8() else fail Problem.not_utf8
-  var reader = csv.named_line_reader_with(csv.Options {
+fn new_reader() -> csv.LineReader {
+  csv.named_line_reader_with(csv.Options {
     leniency: csv.Leniency { trim_around_quotes: true },
     header_rules: csv.HeaderRules { duplicate_names: :first },
     max_row_bytes: Size.max_items(),
   })
+}
 
-  var queues = List<Queue>(), appearances = Set<Text>()
-  for line in text.lines() {
+// Returns a reader for the rows below a header that ends on this line. `decode` goes through the
+// header again for each row, so this one's has only the names that are read, already trimmed.
+fn reader_below(header: [Text], line_number: Int) -> csv.LineReader {
+  check_header(header)
+  names = header.map(name => if columns.has(name.trim()) { name.trim() } else { "" })
+  var reader = new_reader()
+  for _ in 1..line_number { _ = reader.add_line("") }
+  _ = reader.add_line(names.join(","))
+  reader
+}
+
+pub fn parse(contents: [u8]) -> List<Queue> {
+  text = contents.utf8() else fail Problem.not_utf8
+  var reader = new_reader(), queues = List<Queue>(), appearances = Set<Text>()
+  for at, line in text.lines() {
     // The reader only skips a line that has nothing on it, and has to see it to keep count.
     is_blank = line.is_blank() and not reader.is_mid_row()
     had_header = not reader.names.is_empty()
     step = reader.add_line(if is_blank { "" } else { line })
     if step is :invalid(kind) { fail csv.ParseError { line: reader.error_line(), kind } }
-    if not had_header and not reader.names.is_empty() { check_header(reader.names) }
+    if not had_header and not reader.names.is_empty() {
+      reader = reader_below(reader.names, at + 1)
+    }
+
     if step is not :row { continue }
 
     row = reader.decode<Row>(csv.RecordOptions { trim_cells: true })

@@ -29,6 +29,43 @@ test "other columns may share a name, but one that's read may not" {
     == "the header row has more than one column named target_us"
 }
 
+test "lines are counted past a header that spans several" {
+  expect complaint("\n\"a\nnote\",\"name\n\",packet_rate,target_us\n\n,a,1,x\n")
+    == "target_us: must be a whole number, on line 6"
+}
+
+type Spelling = plain | spaced | quoted | spaced_and_quoted
+type Turn = Int where 0 <= it <= 3
+data DrawnRow { packet_rate: Amount, target_us: Amount, spelling: Spelling, is_after_blank: Bool }
+
+// Returns a line of these four cells, starting from the one at `turn`.
+fn line_of(cells: [Text], turn: Turn, spelling: Spelling) -> Text {
+  turned = List.filled_by(4, at => cells[(at + turn) % 4])
+  match spelling {
+    :plain => turned.join(",") + "\n"
+    :spaced => " " + turned.join("\t, ") + " \r\n"
+    :quoted => "\"" + turned.join("\",\"") + "\"\r\n"
+    :spaced_and_quoted => " \" " + turned.join(" \" , \" ") + " \" \n"
+  }
+}
+
+test "any list is read back whole, however it's laid out" (
+  rows: List<DrawnRow>,
+  turn: Turn,
+  spelling: Spelling,
+) {
+  var contents = line_of(["name", "packet_rate", "note", "target_us"], turn, spelling)
+  var queues = List<Queue>()
+  for at, row in rows {
+    if row.is_after_blank { contents.add(" \n") }
+    cells: List<Text> = ["rx{at}", "{row.packet_rate}", "7", "{row.target_us}"]
+    contents.add(line_of(cells, turn, row.spelling))
+    queues.push(Queue { name: "rx{at}", packet_rate: row.packet_rate, target_us: row.target_us })
+  }
+
+  expect parse(contents) == queues
+}
+
 test "a byte-order mark is skipped, and a quoted name may span lines" {
   expect parse("\u{feff}{header}\"a\n \nb\",1,2\n")[0].name == "a\n \nb"
 }
