@@ -1,3 +1,4 @@
+import sim
 import ./budget { Ledger }
 import ./model { Contest }
 import ./samples { SmallCard, all_settings, sample_card }
@@ -50,6 +51,19 @@ test "in listed order, earlier queues win, and a later one still gets what fits"
   with Budget = Ledger.new(Share { vectors: 2, rate: 50_000 }) {
     plan = simulate(() => plan(sample_card, [busy, busy, quiet, quiet], :as_listed))
     expect plan.outcomes.map(outcome => outcome is :planned(_)) == [true, false, true, false]
+  }
+}
+
+// Planning one queue after another keeps every rule too, so no other test would notice it.
+test "as they're ready, queues are planned at once, so a later one can win" {
+  with Budget = Ledger.new(Share { vectors: 1, rate: 800_000 }) {
+    plan = simulate(only: [], () => plan(sample_card, [busy, busy], :as_ready))
+    expect plan.outcomes.count(outcome => outcome is :planned(_)) == 1
+    sim.need_for_release(
+      "a run in which the later queue wins",
+      "the queues don't seem to be planned in parallel",
+      unless: plan.outcomes[1] is :planned(_),
+    )
   }
 }
 
