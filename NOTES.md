@@ -1,16 +1,25 @@
 # Notes
 
 ## Open questions about the spec
+- **Can a batch wait behind earlier ones?** The latency assumes not, beyond `--interrupt-us`. If a
+  vector's batches are handled one at a time, a planned queue can miss its target. README.md's `web`
+  is planned at 50 us, but 224 packets at once would take 61 us. With `--packet-ns 2000` it's still
+  planned, though each second brings its one vector 1.6 s of work, so no latency would hold. Should
+  a vector be limited to the packets that can be handled, and should a queue give its largest burst?
 - **How does the invented card behave?** SPEC.md gives no formulas for latency, interrupt rate or
   a queue's vectors. README.md gives the ones chosen, and src/card.stet has them all.
 - **Is a queue's packet rate an average or a limit?** It's taken as the most that the queue
   receives in the long run, in bursts of any shape. So a worst-case interrupt rate is a sustained
-  one too, and a single second may have more.
+  one too, and a single second may have more. If `web` gets two seconds' packets in one, that second
+  can have about 60,000 interrupts, where 45,969 are reserved. Is the ceiling for every second?
 - **Who wins when the budget is too small for every queue?** The queue that reserves first, which
   can differ between runs unless `--in-order` is given. Should that be the default? Either way, the
-  planner doesn't look for the largest set of queues that fits.
+  planner doesn't look for the largest set of queues that fits, so one busy queue can shut out many
+  quiet ones.
 - **What is the best latency that an unmet queue "could get"?** Both readings are reported: with
   what the planned queues left, and with the card and host to itself.
+- **May a quoted cell span lines?** It may, as CSV allows. So two stray quotes can join the rows
+  between them into one cell, and those queues aren't planned. The alternative is to refuse that.
 
 ## Rules that must always hold
 1. The plan never uses more vectors than my card has.
@@ -25,14 +34,13 @@
   threshold is from 1 to 65,535, and `--vector-packet-rate` is at least 1.
 - Queues never share a vector, and a queue never takes more vectors than its packets need.
 - Of two settings with the same interrupt rate and latency, a queue gets the smaller batch.
-- `--interrupt-us` has to cover any wait behind earlier interrupts, since the planner doesn't model a
-  backlog on the host.
 - Queue names can't be blank or repeated, going by how they're printed. Invisible characters, the
   kind of a space and how an accent is typed make no difference, and control characters all print as
   U+FFFD. Upper and lower case are different, and so are like letters of different alphabets.
-- Columns may come in any order. Other columns, blank lines and spaces around a cell are ignored.
-  None of the three columns that are read may appear twice.
-- One bad row refuses the whole file, and nothing is planned. A header with no rows is an empty plan.
+- Columns may come in any order. Other columns, blank lines, and plain spaces and tabs around a
+  cell are ignored. None of the three columns that are read may appear twice.
+- One bad row refuses the whole file, and nothing is planned. A row of just commas is a bad row.
+  A header with no rows is an empty plan.
 - Each table lists its queues in the order of the file. A name that's wider than 80 columns is
   printed whole, and pushes only its own row out of line.
 - An unmet queue's `why` gives its whole need of each budget that's too small once planning has ended.

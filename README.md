@@ -34,7 +34,7 @@ If the budget is too small for all the queues, those that reserve first win, so 
 With `--in-order`, queues that are earlier in the file win, and every run gives the same plan.
 
 It exits with 0 if every queue is planned, 1 if any is unmet, 2 for bad options or input, and 3 if
-the output couldn't be written.
+the plan couldn't be written. If its reader goes away, as with `| head`, it ends quietly with 141.
 
 ## The card
 A vector interrupts when its oldest packet has waited for the holdoff, or as soon as a batch of
@@ -47,6 +47,10 @@ packets is waiting. Each division here rounds up.
 
 The worst traffic keeps every timer firing with lone packets, and sends the rest in bursts that fill
 whole batches. With a holdoff of 0, every packet interrupts.
+
+The latency is for one batch. Any wait behind earlier batches has to be covered by `--interrupt-us`,
+and nothing checks that the host can keep up with a queue's packets. The rate is a long-run one, so a
+single second may have more. NOTES.md has both as open questions.
 
 ## What's proved, and what isn't
 The proofs are about the card as src/card.stet models it. They start at the list of queues that was
@@ -89,4 +93,7 @@ next. So the program stops, and prints no plan, sooner than break one of these r
 - That the card's options and the two budgets reach the plan, that it's printed faithfully, and the
   exit code. The command's output is compared with the plain planner's too.
 - That packets can really arrive so as to reach the worst-case rate, which one example shows.
-- Reading the input.
+- That queues are planned in parallel. A release needs a simulated run in which a later queue wins.
+- Reading the input. Drawn lists are read back in many layouts, and drawn names that look blank or
+  alike are refused.
+- That one long cell doesn't lengthen every row, or slow the reading of each.

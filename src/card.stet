@@ -40,7 +40,8 @@ pub fn Card.handling_us(self, batch: Batch) -> Size {
   @interrupt_us + (batch * @packet_ns).ceil_div(nanos_per_micro)
 }
 
-// At worst, a packet waits for the whole holdoff, and the batch fills just as that ends.
+// At worst, a packet waits for the whole holdoff, and the batch fills just as that ends. Any
+// wait behind earlier batches is left to `interrupt_us`.
 pub fn Card.worst_latency_us(self, setting: Setting) -> Size {
   // It's the exact time, rounded up to a whole microsecond.
   spec exact_ns = (setting.holdoff_us + @interrupt_us) * 1000 + setting.batch * @packet_ns
@@ -73,9 +74,10 @@ pub fn Load.worst_rate(self, setting: Setting) -> Amount {
   by_timer + (@packet_rate - by_timer).ceil_div(setting.batch)
 }
 
-// No pattern of traffic beats the worst-case rate, over any number of seconds. That needs just two
-// facts: a timer's interrupt takes a packet and a holdoff of one vector's time, and a counter's
-// takes a batch of packets.
+// No pattern of traffic beats the worst-case rate in the long run. That needs just two facts: a
+// timer's interrupt takes a packet and a holdoff of one vector's time, and a counter's takes a
+// batch of packets. It says nothing of a stretch that has more than its share of the packets, or
+// that begins with some waiting.
 pub proof fn no_traffic_is_worse(
   load: Load,
   setting: Setting,
