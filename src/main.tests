@@ -66,6 +66,38 @@ test "each option of the card reaches the plan" with scenarios {
   })
 }
 
+test "a queue is unmet if its one vector couldn't keep up" with scenarios {
+  stdout = """
+    Unmet  target  best  best alone  why
+    web     50 us  none        none  needs 2 vectors
+
+    Queues: 0 planned, 1 unmet
+    Vectors: 0 of 1 reserved, 1 left
+    Interrupts/s: 0 of 200,000 reserved, 200,000 left
+
+    """
+  with_tool(() => {
+    expect run_command("web.csv --vectors 1 --ceiling 200000 --packet-ns 2000")
+      == CommandResult { exit_code: 1, stdout }
+  })
+}
+
+test "a queue is planned on as many vectors as it takes to keep up" with scenarios {
+  stdout = """
+    Planned  target  latency  holdoff  batch  vectors  interrupts/s
+    web       50 us    50 us    23 us     11        2       151,780
+
+    Queues: 1 planned, 0 unmet
+    Vectors: 2 of 8 reserved, 6 left
+    Interrupts/s: 151,780 of 200,000 reserved, 48,220 left
+
+    """
+  with_tool(() => {
+    expect run_command("web.csv --vectors 8 --ceiling 200000 --packet-ns 2000 --in-order")
+      == CommandResult { stdout }
+  })
+}
+
 fn options_for(card: Card, supply: Share) -> Text {
   "--vectors {supply.vectors} --ceiling {supply.rate} --min-holdoff-us {card.min_holdoff_us}"
     + " --max-holdoff-us {card.max_holdoff_us} --max-batch {card.max_batch}"
