@@ -26,11 +26,19 @@ pub spec fn Card.accepts(self, setting: Setting) -> Bool {
   @min_holdoff_us <= setting.holdoff_us <= @max_holdoff_us and setting.batch <= @max_batch
 }
 
-// Returns the fewest vectors that can carry this many packets a second. An idle queue needs one
+// However evenly the packets are spread, some vector gets its share rounded up. It can carry them,
+// and a second's packets take no more than a second to handle.
+pub spec fn Card.keeps_up(self, packet_rate: Amount, vectors: Int) -> Bool {
+  if vectors < 1 { return false }
+  busiest = packet_rate.ceil_div(vectors)
+  busiest <= @vector_packet_rate and busiest * @packet_ns <= 1_000_000_000
+}
+
+// Returns the fewest vectors that keep up with this many packets a second. An idle queue needs one
 // too.
 pub fn Card.vectors_for(self, packet_rate: Amount) -> Positive {
-  claim result * @vector_packet_rate >= packet_rate
-  claim result == 1 or (result - 1) * @vector_packet_rate < packet_rate
+  claim @keeps_up(packet_rate, result)
+  claim every fewer in 1..result { not @keeps_up(packet_rate, fewer) }
 
   max(packet_rate.ceil_div(@vector_packet_rate), 1)
 }

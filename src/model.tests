@@ -7,9 +7,14 @@ import ./samples { all_settings }
 
 fn divide_up(amount: Int, by: Int) -> Int { (amount + by - 1) / by }
 
+fn carried_by_one_vector(card: Card) -> Int {
+  if card.packet_ns == 0 { return card.vector_packet_rate }
+  min(card.vector_packet_rate, 1_000_000_000 / card.packet_ns)
+}
+
 fn schedule_at(card: Card, packet_rate: Int, setting: Setting) -> Schedule {
   Setting { holdoff_us, batch } = setting
-  vectors = max(divide_up(packet_rate, card.vector_packet_rate), 1)
+  vectors = max(divide_up(packet_rate, carried_by_one_vector(card)), 1)
   latency_us = holdoff_us + card.interrupt_us + divide_up(batch * card.packet_ns, 1000)
   timer_rate = if holdoff_us == 0 {
     packet_rate

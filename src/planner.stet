@@ -231,6 +231,13 @@ pub fn plan(card: Card, queues: [Queue], order: Order) -> Plan {
     }
   }
 
+  // Rule 7: no vector of a planned queue gets more packets than it can carry and handle.
+  claim every at, queue in queues {
+    if result.outcomes[at] is :planned(schedule) {
+      card.keeps_up(queue.packet_rate, schedule.share.vectors)
+    }
+  }
+
   // Its reason is true once planning has ended.
   claim every at, queue in queues {
     if result.outcomes[at] is :unmet(unmet) {
