@@ -1,11 +1,6 @@
 # Notes
 
 ## Open questions about the spec
-- **Can a batch wait behind earlier ones?** The latency assumes not, beyond `--interrupt-us`. If a
-  vector's batches are handled one at a time, a planned queue can miss its target. README.md's `web`
-  is planned at 50 us, but 224 packets at once would take 61 us. With `--packet-ns 2000` it's still
-  planned, though each second brings its one vector 1.6 s of work, so no latency would hold. Should
-  a vector be limited to the packets that can be handled, and should a queue give its largest burst?
 - **How does the invented card behave?** SPEC.md gives no formulas for latency, interrupt rate or
   a queue's vectors. README.md gives the ones chosen, and src/card.stet has them all.
 - **Is a queue's packet rate an average or a limit?** It's taken as the most that the queue
@@ -32,7 +27,8 @@
 
 ## Other rules
 - Every number is whole, from 0 to 4,294,967,295, as in the card's 32-bit registers. A batch
-  threshold is from 1 to 65,535, and `--vector-packet-rate` is at least 1.
+  threshold is from 1 to 65,535, `--vector-packet-rate` is at least 1, and `--packet-ns` is at most
+  1,000,000,000.
 - Queues never share a vector, and a queue never takes more vectors than its packets need.
 - Of two settings with the same interrupt rate and latency, a queue gets the smaller batch.
 - Queue names can't be blank or repeated, going by how they're printed. Invisible characters, the

@@ -38,19 +38,23 @@ the plan couldn't be written. If its reader goes away, as with `| head`, it ends
 
 ## The card
 A vector interrupts when its oldest packet has waited for the holdoff, or as soon as a batch of
-packets is waiting. Each division here rounds up.
+packets is waiting. Each division here rounds up, unless it says otherwise.
 
-    vectors      = packet_rate / vector_packet_rate, and at least 1
+    capacity     = 1,000,000,000 / packet_ns, rounded down, and at most vector_packet_rate
+    vectors      = packet_rate / capacity, and at least 1
     latency      = holdoff + interrupt_us + batch * packet_ns / 1000
     timer_rate   = vectors * 1,000,000 / holdoff, and at most packet_rate
     interrupts/s = timer_rate + (packet_rate - timer_rate) / batch
+
+`capacity` is the packets a second that one vector can both carry and handle. With a `--packet-ns` of
+0, it's just `--vector-packet-rate`. A `--packet-ns` above 1,000,000,000 is refused.
 
 The worst traffic keeps every timer firing with lone packets, and sends the rest in bursts that fill
 whole batches. With a holdoff of 0, every packet interrupts.
 
 The latency is for one batch. Any wait behind earlier batches has to be covered by `--interrupt-us`,
-and nothing checks that the host can keep up with a queue's packets. The rate is a long-run one, so a
-single second may have more. NOTES.md has both as open questions.
+and a queue gives no largest burst. Packet rates, interrupt rates and the ceiling are long-run rates,
+so a single second may have more.
 
 ## What's proved, and what isn't
 The proofs are about the card as src/card.stet models it. They start at the list of queues that was
@@ -59,6 +63,8 @@ read, and stop at the finished plan, before it's printed. They hold whichever qu
 **Proved of every finished plan:**
 - Each queue has one outcome. A planned queue has a setting in the card's range whose worst-case
   latency meets its own target, and the plan gives that setting's latency, vectors and rate.
+- A planned queue has the fewest vectors that keep up. With its packets spread evenly, none gets more
+  in a second than it can carry, or than it can handle at `--packet-ns` each.
 - No setting that meets its target has a lower interrupt rate, and none at that rate is faster.
 - Each planned queue reserves exactly those vectors and that rate, once. An unmet queue reserves
   nothing.

@@ -5,11 +5,15 @@
 
 pub const micros_per_second = 1_000_000
 const nanos_per_micro = 1000
+const nanos_per_second = 1_000_000_000
 
 // The card's registers hold 32 bits, apart from the batch threshold's, which holds 16.
 pub type Amount = Int where 0 <= it <= 4_294_967_295, "must be from 0 to 4,294,967,295"
 pub type Positive = Int where 1 <= it <= 4_294_967_295, "must be from 1 to 4,294,967,295"
 pub type Batch = Int where 1 <= it <= 65_535, "must be from 1 to 65,535"
+
+// A vector has to handle at least one packet a second.
+pub type PacketTime = Int where 0 <= it <= nanos_per_second, "must be from 0 to 1,000,000,000"
 
 pub data Card {
   min_holdoff_us: Amount,
@@ -17,7 +21,7 @@ pub data Card {
   max_batch: Batch,
   vector_packet_rate: Positive,  // The packets that one vector can carry in a second.
   interrupt_us: Amount,          // The longest time from raising an interrupt to handling it.
-  packet_ns: Amount,             // The time to handle each packet of a batch.
+  packet_ns: PacketTime,         // The time to handle each packet of a batch.
 } where min_holdoff_us <= max_holdoff_us
 
 pub data Setting { holdoff_us: Amount, batch: Batch }
@@ -34,13 +38,19 @@ pub spec fn Card.keeps_up(self, packet_rate: Amount, vectors: Int) -> Bool {
   busiest <= @vector_packet_rate and busiest * @packet_ns <= 1_000_000_000
 }
 
+// Returns the most packets a second that one vector can both carry and handle.
+fn Card.vector_capacity(self) -> Positive {
+  if @packet_ns == 0 { return @vector_packet_rate }
+  min(@vector_packet_rate, nanos_per_second / @packet_ns)
+}
+
 // Returns the fewest vectors that keep up with this many packets a second. An idle queue needs one
 // too.
 pub fn Card.vectors_for(self, packet_rate: Amount) -> Positive {
   claim @keeps_up(packet_rate, result)
   claim every fewer in 1..result { not @keeps_up(packet_rate, fewer) }
 
-  max(packet_rate.ceil_div(@vector_packet_rate), 1)
+  max(packet_rate.ceil_div(@vector_capacity()), 1)
 }
 
 // Returns the time from raising an interrupt until a full batch has been handled.

@@ -6,6 +6,19 @@ test "a queue gets a vector for each part of its packets that one can carry" {
   expect sample_card.vectors_for(1_000_001) == 2
 }
 
+test "a vector takes only the whole packets that it can handle in a second" {
+  card = Card { ..sample_card, packet_ns: 3000 }
+  expect [0, 333_333, 333_334, 999_999, 1_000_000].map(rate => card.vectors_for(rate))
+    == [1, 1, 2, 3, 4]
+  expect Card { ..sample_card, packet_ns: 1_000_000_000 }.vectors_for(7) == 7
+}
+
+test "if packets take no time to handle, only what a vector can carry counts" {
+  card = Card { ..sample_card, vector_packet_rate: 2_000_000_000, packet_ns: 0 }
+  expect card.vectors_for(2_000_000_000) == 1
+  expect card.vectors_for(2_000_000_001) == 2
+}
+
 test "latency is the holdoff, the interrupt and the batch, rounded up" {
   expect sample_card.worst_latency_us(Setting { holdoff_us: 50, batch: 4 }) == 56
   expect sample_card.worst_latency_us(Setting { holdoff_us: 50, batch: 5 }) == 57

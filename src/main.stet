@@ -3,7 +3,7 @@ import cli
 import io
 import system
 import ./budget { Budget, Ledger, Share }
-import ./card { Amount, Batch, Card, Positive }
+import ./card { Amount, Batch, Card, PacketTime, Positive }
 import ./planner { Queue }
 import ./queue_file
 import ./report
@@ -28,7 +28,7 @@ data Options {
   max_batch: Batch = 256,  // the card's largest batch threshold
   vector_packet_rate: Positive = 1_000_000,  // the packets a second that one vector can carry
   interrupt_us: Amount = 5,  // the longest time from raising an interrupt to handling it
-  packet_ns: Amount = 250,  // the time to handle each packet
+  packet_ns: PacketTime = 250,  // the time to handle each packet
 } where min_holdoff_us <= max_holdoff_us, "--min-holdoff-us is above --max-holdoff-us"
 
 Options is cli.Cli { file as "FILE" }

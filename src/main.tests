@@ -187,6 +187,10 @@ test "bad options and bad input are refused with 2" with scenarios {
       "web.csv --vectors 4 --ceiling 9 --max-holdoff-us 1",
       "is above --max-holdoff-us",
     )
+    expect_refusal(
+      "web.csv --vectors 8 --ceiling 200000 --packet-ns 1000000001",
+      "--packet-ns: must be from 0 to 1,000,000,000",
+    )
     expect_refusal("x --vectors 4 --ceiling 9", "moderate: \"x\": no such file or folder\n")
     expect_refusal("--vectors 4 --ceiling 9", "queue named web, on line 3\n", web + "web,1,2\n")
   })

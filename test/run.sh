@@ -89,7 +89,7 @@ expect_exit 1 largest.csv --vectors $most --ceiling $most --min-holdoff-us 0 \
   --max-holdoff-us $most --max-batch 65535 --vector-packet-rate 1
 expect_line 'Queues: 1 planned, 7 unmet'
 expect_exit 1 largest.csv --vectors $most --ceiling $most --min-holdoff-us $most \
-  --max-holdoff-us $most --max-batch 65535 --interrupt-us $most --packet-ns $most
+  --max-holdoff-us $most --max-batch 65535 --interrupt-us $most --packet-ns 1000000000
 expect_line 'Queues: 0 planned, 8 unmet'
 
 # A long cell changes nothing else in the plan, wherever it is, and isn't paid for again by each
