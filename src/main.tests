@@ -196,6 +196,21 @@ test "bad options and bad input are refused with 2" with scenarios {
   })
 }
 
+test "two stray quotes refuse the list, and don't hide the queues between them" with scenarios {
+  input = """
+    name,packet_rate,target_us,note
+    web,800000,50,"front end
+    storage,2400000,200,disks
+    backup,300000,1000,rack 19"
+    control,100,500,
+
+    """
+  with_tool(() => {
+    expect run_command("--vectors 8 --ceiling 200000", input: input)
+      == CommandResult { exit_code: 2, stderr: "moderate: a quote isn't closed, on line 2\n" }
+  })
+}
+
 test "a reader that goes away ends the tool with 141" with scenarios {
   with_tool(() => {
     process = start_command("web.csv --vectors 4 --ceiling 50000")
