@@ -24,6 +24,8 @@
 5. A queue is only reported as unmet if no setting meets its target with what's left.
 6. The best latency reported for an unmet queue can be had, and can't be beaten.
 7. A planned queue's vectors are never given more packets a second than they can carry and handle.
+8. Every line below the header that isn't blank is exactly one queue in the plan, or the whole list
+   is refused.
 
 ## Other rules
 - Every number is whole, from 0 to 4,294,967,295, as in the card's 32-bit registers. A batch

@@ -56,6 +56,12 @@ fn reader_below(header: [Text], line_number: Int) -> csv.LineReader {
 }
 
 pub fn parse(contents: [u8]) -> List<Queue> {
+  // Rule 8 of NOTES.md: there's a queue for each line that isn't blank, apart from the header.
+  claim if succeeds {
+    contents.utf8() is some(list)
+      and result.size == list.lines().count(line => not line.is_blank()) - 1
+  }
+
   text = contents.utf8() else fail Problem.not_utf8
   var reader = new_reader(), queues = List<Queue>(), appearances = Set<Text>()
   for at, line in text.lines() {

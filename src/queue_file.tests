@@ -75,6 +75,43 @@ test "a quote that's left open refuses the file, and doesn't drop its last queue
   expect complaint("\"{header}a,1,2\n") == "a quote isn't closed, on line 1"
 }
 
+// The ways to type a cell. `problem` is what's wrong with a line that has no other quotes.
+table Quoting     | start: Str | end: Str | problem: Str {
+  bare            | ""         | ""       | ""
+  quoted          | `"`        | `"`      | ""
+  open            | `"`        | ""       | "a quote isn't closed"
+  open_spaced     | ` "`       | " "      | "a quote isn't closed"
+  open_to_doubled | `"`        | `""`     | "a quote isn't closed"
+  only_closed     | ""         | `"`      | "an unquoted cell contains a quote"
+}
+
+data QuotedLine { column: Turn, quoting: Quoting, is_after_blank: Bool }
+
+test "each line is one queue, or else the first with a stray quote refuses the list" (
+  heading: QuotedLine,
+  rows: List<QuotedLine>,
+  has_cr: Bool,
+) {
+  var lines = List<Text>(), first_problem: Text? = none
+  for at, line in [heading] + rows {
+    if line.is_after_blank { lines.push("") }
+    var cells: List<Text> = ["name", "packet_rate", "target_us", "note"]
+    if at > 0 { cells = ["rx{at}", "1", "2", "rack 19"] }
+    cells[line.column] = "{line.quoting.start}{cells[line.column]}{line.quoting.end}"
+    lines.push(cells.join(","))
+    if first_problem is none and line.quoting.problem != "" {
+      first_problem = "{line.quoting.problem}, on line {lines.size}"
+    }
+  }
+
+  contents = lines.join(if has_cr { "\r\n" } else { "\n" })
+  if first_problem is some(problem) {
+    expect complaint(contents).cut_text(" (").0 == problem
+  } else {
+    expect parse(contents).map(queue => queue.name) == List.filled_by(rows.size, at => "rx{at + 1}")
+  }
+}
+
 test "names that differ only in case are different" {
   expect parse("{header}a,1,2\nA,1,2\n").map(queue => queue.name) == ["a", "A"]
 }
