@@ -13,8 +13,6 @@
   quiet ones.
 - **What is the best latency that an unmet queue "could get"?** Both readings are reported: with
   what the planned queues left, and with the card and host to itself.
-- **May a quoted cell span lines?** It may, as CSV allows. So two stray quotes can join the rows
-  between them into one cell, and those queues aren't planned. The alternative is to refuse that.
 
 ## Rules that must always hold
 1. The plan never uses more vectors than my card has.
@@ -38,6 +36,7 @@
   U+FFFD. Upper and lower case are different, and so are like letters of different alphabets.
 - Columns may come in any order. Other columns, blank lines, and plain spaces and tabs around a
   cell are ignored. None of the three columns that are read may appear twice.
+- A line ends with LF or CR LF. A CR by itself is part of a quoted cell, and is refused in any other.
 - One bad row refuses the whole file, and nothing is planned. A row of just commas is a bad row.
   A header with no rows is an empty plan.
 - Each table lists its queues in the order of the file. A name that's wider than 80 columns is

@@ -9,8 +9,12 @@ fewest interrupts, and then reserves its vectors and its share of the host's int
     out/moderate examples/queues.csv --vectors 8 --ceiling 200000
 
 The input is CSV with the columns `name`, `packet_rate` (packets a second) and `target_us`, from a
-file or standard input. `--vectors` is the card's supply, and `--ceiling` is the most interrupts a
-second that the host allows. `--help` lists the options that describe the card. The example prints:
+file or standard input. A quoted cell may hold commas and doubled quotes, but no cell may span lines,
+in any column or in the header. A quote that's still open at the end of its line refuses the whole
+file, and the message names that line.
+
+`--vectors` is the card's supply, and `--ceiling` is the most interrupts a second that the host
+allows. `--help` lists the options that describe the card. The example prints:
 
     Planned    target   latency  holdoff  batch  vectors  interrupts/s
     web         50 us     50 us    31 us     56        1        45,969
@@ -57,8 +61,9 @@ and a queue gives no largest burst. Packet rates, interrupt rates and the ceilin
 so a single second may have more.
 
 ## What's proved, and what isn't
-The proofs are about the card as src/card.stet models it. They start at the list of queues that was
-read, and stop at the finished plan, before it's printed. They hold whichever queues win the race.
+The proofs are about the card as src/card.stet models it. Apart from the count of its lines, they
+start at the list of queues that was read, and stop at the finished plan, before it's printed. They
+hold whichever queues win.
 
 **Proved of every finished plan:**
 - Each queue has one outcome. A planned queue has a setting in the card's range whose worst-case
@@ -74,6 +79,7 @@ read, and stop at the finished plan, before it's printed. They hold whichever qu
   same goes for `best alone` and the plan's whole supply. Either is `none` only if no setting fits.
 
 **Proved of the parts:**
+- A list that's accepted gives as many queues as it has lines below the header that aren't blank.
 - The searches for a setting always end, and never overflow.
 - In the long run, no mix of timer and batch interrupts is above a queue's worst-case rate. That
   rate is at most 2 a second above a mix that the timers and the packets allow.
@@ -100,6 +106,6 @@ next. So the program stops, and prints no plan, sooner than break one of these r
   exit code. The command's output is compared with the plain planner's too.
 - That packets can really arrive so as to reach the worst-case rate, which one example shows.
 - That queues are planned in parallel. A release needs a simulated run in which a later queue wins.
-- Reading the input. Drawn lists are read back in many layouts, and drawn names that look blank or
-  alike are refused.
+- That a good list is accepted, and that each queue has its own line's cells. Drawn lists are read
+  back in many layouts. Drawn stray quotes, and names that look blank or alike, are refused.
 - That one long cell doesn't lengthen every row, or slow the reading of each.

@@ -44,7 +44,7 @@ fn new_reader() -> csv.LineReader {
   })
 }
 
-// Returns a reader for the rows below a header that ends on this line. `decode` goes through the
+// Returns a reader for the rows below a header that's on this line. `decode` goes through the
 // header again for each row, so this one's has only the names that are read, already trimmed.
 fn reader_below(header: [Text], line_number: Int) -> csv.LineReader {
   check_header(header)
@@ -55,6 +55,14 @@ fn reader_below(header: [Text], line_number: Int) -> csv.LineReader {
   reader
 }
 
+// A cell never spans lines, or two stray quotes would hide the queues between them.
+fn read_line(edit reader: csv.LineReader, line: Str) -> csv.LineResult {
+  step = reader.add_line(line)
+  if step is :invalid(kind) { fail csv.ParseError { line: reader.error_line(), kind } }
+  if reader.end() is :invalid(kind) { fail csv.ParseError { line: reader.error_line(), kind } }
+  step
+}
+
 pub fn parse(contents: [u8]) -> List<Queue> {
   // Rule 8 of NOTES.md: there's a queue for each line that isn't blank, apart from the header.
   claim if succeeds {
@@ -63,19 +71,25 @@ pub fn parse(contents: [u8]) -> List<Queue> {
   }
 
   text = contents.utf8() else fail Problem.not_utf8
-  var reader = new_reader(), queues = List<Queue>(), appearances = Set<Text>()
-  for at, line in text.lines() {
+  lines = text.lines()
+  var reader = new_reader(), has_header = false, queues = List<Queue>(), appearances = Set<Text>()
+  for at, line in lines {
+    invariant lines[..at].count(read => not read.is_blank()) == queues.size + Int(has_header)
+
     // The reader only skips a line that has nothing on it, and has to see it to keep count.
-    is_blank = line.is_blank() and not reader.is_mid_row()
-    had_header = not reader.names.is_empty()
-    step = reader.add_line(if is_blank { "" } else { line })
-    if step is :invalid(kind) { fail csv.ParseError { line: reader.error_line(), kind } }
-    if not had_header and not reader.names.is_empty() {
-      reader = reader_below(reader.names, at + 1)
+    if line.is_blank() {
+      _ = reader.add_line("")
+      continue
     }
 
-    if step is not :row { continue }
+    step = read_line(edit reader, line)
+    if not has_header {
+      reader = reader_below(reader.names, at + 1)
+      has_header = true
+      continue
+    }
 
+    if step is not :row { panic("a line that isn't blank is a row, or is refused") }
     row = reader.decode<Row>(csv.RecordOptions { trim_cells: true })
     if not appearances.add(appearance(row.name)) {
       fail Problem.repeated_name(reader.line, row.name)
@@ -84,7 +98,6 @@ pub fn parse(contents: [u8]) -> List<Queue> {
     queues.push(Queue { name: row.name, packet_rate: row.packet_rate, target_us: row.target_us })
   }
 
-  if reader.end() is :invalid(kind) { fail csv.ParseError { line: reader.error_line(), kind } }
-  check_header(reader.names)  // There may have been no header at all.
+  if not has_header { fail Problem.missing_column(columns[0]) }
   queues
 }

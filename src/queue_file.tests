@@ -29,9 +29,9 @@ test "other columns may share a name, but one that's read may not" {
     == "the header row has more than one column named target_us"
 }
 
-test "lines are counted past a header that spans several" {
+test "a cell of the header can't span lines" {
   expect complaint("\n\"a\nnote\",\"name\n\",packet_rate,target_us\n\n,a,1,x\n")
-    == "target_us: must be a whole number, on line 6"
+    == "a quote isn't closed, on line 2"
 }
 
 type Spelling = plain | spaced | quoted | spaced_and_quoted
@@ -66,8 +66,14 @@ test "any list is read back whole, however it's laid out" (
   expect parse(contents) == queues
 }
 
-test "a byte-order mark is skipped, and a quoted name may span lines" {
-  expect parse("\u{feff}{header}\"a\n \nb\",1,2\n")[0].name == "a\n \nb"
+test "a byte-order mark is skipped" { expect parse("\u{feff}{header}a,1,2\n")[0].name == "a" }
+
+test "a quoted name can't span lines" {
+  expect complaint("{header}\"a\n \nb\",1,2\n") == "a quote isn't closed, on line 2"
+}
+
+test "a quoted cell may hold commas and doubled quotes" {
+  expect parse(header + `"web, rack 19""",1,2`)[0].name == `web, rack 19"`
 }
 
 test "a quote that's left open refuses the file, and doesn't drop its last queues" {
@@ -192,6 +198,8 @@ test "a bad cell is reported with its line and column" {
     == "target_us: must be from 0 to 4,294,967,295, on line 2"
   expect complaint("{header}a,1,2.5\n") == "target_us: must be a whole number, on line 2"
   expect complaint("{header} ,1,2\n") == "name: can't be blank, on line 2"
+  expect complaint("{header}\"\"\n")
+    == "a row has a different number of cells than the header, on line 2"
   expect complaint("{header}a,1\n")
     == "a row has a different number of cells than the header, on line 2"
 }
