@@ -108,4 +108,5 @@ next. So the program stops, and prints no plan, sooner than break one of these r
 - That queues are planned in parallel. A release needs a simulated run in which a later queue wins.
 - That a good list is accepted, and that each queue has its own line's cells. Drawn lists are read
   back in many layouts. Drawn stray quotes, and names that look blank or alike, are refused.
+- That the whole file is read, and every queue is printed. A script plans a list of 200,000 lines.
 - That one long cell doesn't lengthen every row, or slow the reading of each.

@@ -17,6 +17,11 @@ test "a line of spaces is blank, and still counts as a line" {
   expect complaint(" \n{header} \na,1,x\n") == "target_us: must be a whole number, on line 4"
 }
 
+test "a queue is read however far down the file it is" {
+  contents = "{header}web,800000,50\n" + "\n".repeat(40_000) + "backup,300000,1000\n"
+  expect parse(contents).map(queue => queue.name) == ["web", "backup"]
+}
+
 test "spaces around a quoted cell are ignored" {
   expect parse("packet_rate, \"name\" , target_us\n1, \"a,b\" , 2\n")
     == [Queue { name: "a,b", packet_rate: 1, target_us: 2 }]

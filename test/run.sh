@@ -82,6 +82,12 @@ expect_rules() {
 expect_rules 20000 4294967295
 expect_rules 60000 200000000
 
+# Every row of a long list is in the plan. The proofs don't cover reading the file or printing.
+queues 100000 100 500 | sed G > spaced.csv
+expect_exit 0 spaced.csv --vectors 100000 --ceiling 10000000 --max-batch 1
+seq 100000 | sed 's/^/rx/' > expected
+sed -n '/^rx/s/ .*//p' out | cmp expected -
+
 # Every number at its limit.
 most=4294967295
 queues 8 $most $most > largest.csv
