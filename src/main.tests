@@ -56,6 +56,51 @@ test "the README's example prints the same plan in either order" with scenarios 
   })
 }
 
+const tight_queues: [u8] = embed "../examples/tight.csv"
+const tight_plan: [u8] = embed "../examples/tight_plan.txt"
+
+test "64 queues under a tight ceiling have just one plan" with scenarios {
+  with_tool(() => {
+    scenarios.write_file("tight.csv", tight_queues)
+    expect run_command("tight.csv --vectors 128 --ceiling 700000")
+      == CommandResult { exit_code: 1, stdout: tight_plan.utf8_lossy() }
+  })
+}
+
+test "the last queue is the one left without a vector, in every run" with scenarios {
+  input = """
+    name,packet_rate,target_us
+    full,333333,200
+    over,333334,200
+    three,999999,200
+    four,1000000,200
+    idle,0,200
+
+    """
+  stdout = """
+    Planned  target  latency  holdoff  batch  vectors  interrupts/s
+    full     200 us   200 us    99 us     32        1        20,203
+    over     200 us   200 us   114 us     27        2        29,240
+    three    200 us   200 us    99 us     32        3        60,607
+    four     200 us   200 us   105 us     30        4        70,160
+
+    Unmet  target  best  best alone  why
+    idle   200 us  none       10 us  needs 1 vector
+
+    Queues: 4 planned, 1 unmet
+    Vectors: 10 of 10 reserved, 0 left
+    Interrupts/s: 180,210 of 1,000,000 reserved, 819,790 left
+
+    """
+  with_tool(() => {
+    result = simulate(only: [], () => {
+      run_command("--vectors 10 --ceiling 1000000 --packet-ns 3000", input: input)
+    })
+
+    expect result == CommandResult { exit_code: 1, stdout }
+  })
+}
+
 test "each option of the card reaches the plan" with scenarios {
   card = "--min-holdoff-us 7 --max-holdoff-us 20 --max-batch 10 --vector-packet-rate 400000"
     + " --interrupt-us 3 --packet-ns 500"
