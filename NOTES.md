@@ -24,6 +24,7 @@
 7. A planned queue's vectors are never given more packets a second than they can carry and handle.
 8. Every line below the header that isn't blank is exactly one queue in the plan, or the whole list
    is refused.
+9. Without `--first-come`, the same list and options always give the same plan.
 
 ## Other rules
 - Every number is whole, from 0 to 4,294,967,295, as in the card's 32-bit registers. A batch

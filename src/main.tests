@@ -196,7 +196,7 @@ fn table_lines(heading: Text, rows: List<Text>) -> List<Text> {
   if rows.is_empty() { [] } else { [heading] + rows + [""] }
 }
 
-test "with --in-order, any list prints what planning one queue at a time gives" (
+test "in every run, any list prints what planning one queue at a time gives" (
   small: SmallCard,
   contest: Contest,
 ) with scenarios {
@@ -206,9 +206,9 @@ test "with --in-order, any list prints what planning one queue at a time gives" 
   plan = model.plan_in_order(card, supply, queues)
   rows = queues.map(queue => "{queue.name},{queue.packet_rate},{queue.target_us}\n")
   input = "name,packet_rate,target_us\n" + rows.join("")
+  arguments = options_for(card, supply) + each("", " --in-order")
   with_tool(() => {
-    result =
-      simulate(only: [], () => run_command("--in-order {options_for(card, supply)}", input: input))
+    result = simulate(only: [], () => run_command(arguments, input: input))
     printed = result.stdout.replace(",", "")
     expect printed.lines().map(line => line.words().list().join(" "))
       == expected_lines(queues, plan)

@@ -82,6 +82,14 @@ expect_rules() {
 expect_rules 20000 4294967295
 expect_rules 60000 200000000
 
+# With no option for the order, every run prints what --in-order does.
+expect_exit 1 mixed.csv --vectors 20000 --ceiling 200000000 --in-order
+mv out expected
+for _ in 1 2 3; do
+  expect_exit 1 mixed.csv --vectors 20000 --ceiling 200000000
+  cmp expected out
+done
+
 # Every row of a long list is in the plan. The proofs don't cover reading the file or printing.
 queues 100000 100 500 | sed G > spaced.csv
 expect_exit 0 spaced.csv --vectors 100000 --ceiling 10000000 --max-batch 1
