@@ -7,10 +7,6 @@
   receives in the long run, in bursts of any shape. So a worst-case interrupt rate is a sustained
   one too, and a single second may have more. If `web` gets two seconds' packets in one, that second
   can have about 60,000 interrupts, where 45,969 are reserved. Is the ceiling for every second?
-- **Who wins when the budget is too small for every queue?** The queue that reserves first, which
-  can differ between runs unless `--in-order` is given. Should that be the default? Either way, the
-  planner doesn't look for the largest set of queues that fits, so one busy queue can shut out many
-  quiet ones.
 - **What is the best latency that an unmet queue "could get"?** Both readings are reported: with
   what the planned queues left, and with the card and host to itself.
 
@@ -31,6 +27,8 @@
   threshold is from 1 to 65,535, `--vector-packet-rate` is at least 1, and `--packet-ns` is at most
   1,000,000,000.
 - Queues never share a vector, and a queue never takes more vectors than its packets need.
+- The planner doesn't look for the largest set of queues that fits, so one busy queue can shut out
+  many quiet ones. A queue after an unmet one is still planned if it fits.
 - Of two settings with the same interrupt rate and latency, a queue gets the smaller batch.
 - Queue names can't be blank or repeated, going by how they're printed. Invisible characters, the
   kind of a space and how an accent is typed make no difference, and control characters all print as

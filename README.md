@@ -34,8 +34,9 @@ Latencies and rates are worst cases. An unmet queue's `best` is the lowest laten
 from what's left, if no other unmet queue took any. `best alone` is what it could get with the card
 and the host to itself. `none` means that no setting fits at any latency.
 
-If the budget is too small for all the queues, those that reserve first win, so two runs may differ.
-With `--in-order`, queues that are earlier in the file win, and every run gives the same plan.
+If the budget is too small for all the queues, those that are earlier in the file win, so the same
+list and options always give the same plan. `--in-order` means that default. With `--first-come`, the
+queues race and those that reserve first win, so two runs may differ. Giving both is refused.
 
 It exits with 0 if every queue is planned, 1 if any is unmet, 2 for bad options or input, and 3 if
 the plan couldn't be written. If its reader goes away, as with `| head`, it ends quietly with 141.
@@ -85,7 +86,7 @@ hold whichever queues win.
   rate is at most 2 a second above a mix that the timers and the packets allow.
 - A reservation records the queue's whole share if it fits what's left, and otherwise nothing. No
   other code records a share, and none is given back.
-- The loop behind `--in-order` gives the queues their turns in the order of the list.
+- The loop behind the default order gives the queues their turns in the order of the list.
 
 **Checked on every call.** A proof can't follow the ledger that the cores share from one call to the
 next. So the program stops, and prints no plan, sooner than break one of these rules:
@@ -100,12 +101,14 @@ next. So the program stops, and prints no plan, sooner than break one of these r
 - That queues which race never trip those checks. Simulations try many orders, and check both
   budgets at every step. A script races 20,000 queues on real cores, and checks the rows that are
   printed.
-- That earlier queues win with `--in-order`, and how ties between settings are settled. On drawn
-  cards and lists, whole plans are compared with a plain planner's, which tries every setting.
+- That without `--first-come` earlier queues win and every run gives the same plan, and how ties
+  between settings are settled. On drawn cards and lists, in many simulated orders, whole plans are
+  compared with a plain planner's, which tries every setting.
 - That the card's options and the two budgets reach the plan, that it's printed faithfully, and the
   exit code. The command's output is compared with the plain planner's too.
 - That packets can really arrive so as to reach the worst-case rate, which one example shows.
-- That queues are planned in parallel. A release needs a simulated run in which a later queue wins.
+- That queues are planned in parallel with `--first-come`. A release needs a simulated run in which
+  a later queue wins. In the default order no plan can show it, so it has only been timed by hand.
 - That a good list is accepted, and that each queue has its own line's cells. Drawn lists are read
   back in many layouts. Drawn stray quotes, and names that look blank or alike, are refused.
 - That the whole file is read, and every queue is printed. A script plans a list of 200,000 lines.

@@ -22,14 +22,17 @@ data Options {
   file: cli.FileOrDash?,
   vectors: Amount,  // the card's supply of interrupt vectors
   ceiling: Amount,  // the most interrupts a second that the host allows
-  in_order: Bool,  // if the budget runs short, earlier queues win, and every run is the same
+  in_order: Bool,  // if the budget runs short, earlier queues win (the default)
+  first_come: Bool,  // the queues race for the budget, so two runs may differ
   min_holdoff_us: Amount = 2,  // the card's shortest holdoff
   max_holdoff_us: Amount = 1000,  // the card's longest holdoff
   max_batch: Batch = 256,  // the card's largest batch threshold
   vector_packet_rate: Positive = 1_000_000,  // the packets a second that one vector can carry
   interrupt_us: Amount = 5,  // the longest time from raising an interrupt to handling it
   packet_ns: PacketTime = 250,  // the time to handle each packet
-} where min_holdoff_us <= max_holdoff_us, "--min-holdoff-us is above --max-holdoff-us"
+}
+  where min_holdoff_us <= max_holdoff_us, "--min-holdoff-us is above --max-holdoff-us",
+    not (in_order and first_come), "--in-order and --first-come can't both be given"
 
 Options is cli.Cli { file as "FILE" }
 
@@ -58,7 +61,7 @@ fn main() -> u8 {
   queues = read_queues(options.file) catch e { return report_error(exit_bad_input, "{e}") }
 
   supply = Share { vectors: options.vectors, rate: options.ceiling }
-  order: planner.Order = if options.in_order { :as_listed } else { :as_ready }
+  order: planner.Order = if options.first_come { :as_ready } else { :as_listed }
   plan = with Budget = Ledger.new(supply) { planner.plan(options.card(), queues, order) }
 
   io.with_stdout(add => add(report.render(queues, plan))) catch e {

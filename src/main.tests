@@ -1,4 +1,5 @@
 // These tests run the real main on a simulated machine.
+import sim
 import server/scenarios { CommandResult, run_command, start_command }
 import ./model { Contest }
 import ./planner { Plan, Reason, Schedule }
@@ -51,7 +52,8 @@ const example_plan: [u8] = embed "../examples/plan.txt"
 test "the README's example prints the same plan in either order" with scenarios {
   with_tool(() => {
     scenarios.write_file("queues.csv", example_queues)
-    result = run_command("queues.csv --vectors 8 --ceiling 200000" + each("", " --in-order"))
+    order = each("", " --in-order", " --first-come")
+    result = run_command("queues.csv --vectors 8 --ceiling 200000" + order)
     expect result == CommandResult { exit_code: 1, stdout: example_plan.utf8_lossy() }
   })
 }
@@ -98,6 +100,41 @@ test "the last queue is the one left without a vector, in every run" with scenar
     })
 
     expect result == CommandResult { exit_code: 1, stdout }
+  })
+}
+
+test "with --first-come, the queues race, so a later one can win" with scenarios {
+  with_tool(() => {
+    result = simulate(only: [], () => {
+      run_command("--vectors 1 --ceiling 200000 --first-come", input: web + "later,800000,50\n")
+    })
+
+    expect result.exit_code == 1 and result.stdout.contains("Queues: 1 planned, 1 unmet\n")
+    sim.need_for_release(
+      "a run of --first-come in which the later queue wins",
+      "--first-come doesn't seem to start a race",
+      unless: result.stdout.lines()[1].starts_with("later "),
+    )
+  })
+}
+
+test "--first-come plans a list with quoted cells, whose packets take no time" with scenarios {
+  input = "name,packet_rate,target_us,note\n"
+    + `"web, front",800000,50,"rack 19"""`
+    + "\nstorage,2400000,200,disks\n"
+  stdout = """
+    Planned     target  latency  holdoff  batch  vectors  interrupts/s
+    web, front   50 us    50 us    45 us    256        1        25,262
+    storage     200 us   200 us   195 us    256        3        24,700
+
+    Queues: 2 planned, 0 unmet
+    Vectors: 4 of 8 reserved, 4 left
+    Interrupts/s: 49,962 of 200,000 reserved, 150,038 left
+
+    """
+  with_tool(() => {
+    expect run_command("--vectors 8 --ceiling 200000 --first-come --packet-ns 0", input: input)
+      == CommandResult { stdout }
   })
 }
 
@@ -235,6 +272,10 @@ test "bad options and bad input are refused with 2" with scenarios {
     expect_refusal(
       "web.csv --vectors 8 --ceiling 200000 --packet-ns 1000000001",
       "--packet-ns: must be from 0 to 1,000,000,000",
+    )
+    expect_refusal(
+      "web.csv --vectors 4 --ceiling 9 --in-order --first-come",
+      "--in-order and --first-come can't both be given",
     )
     expect_refusal("x --vectors 4 --ceiling 9", "moderate: \"x\": no such file or folder\n")
     expect_refusal("--vectors 4 --ceiling 9", "queue named web, on line 3\n", web + "web,1,2\n")

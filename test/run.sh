@@ -27,16 +27,18 @@ queues() {
 # Each of these needs one vector and 45,969 interrupts a second, so the counts don't depend on
 # which queues win the race.
 queues 20000 800000 50 > many.csv
-expect_exit 0 many.csv --vectors 20000 --ceiling 919380000
-expect_line 'Queues: 20,000 planned, 0 unmet'
+for order in '' --first-come; do
+  expect_exit 0 many.csv --vectors 20000 --ceiling 919380000 $order
+  expect_line 'Queues: 20,000 planned, 0 unmet'
 
-expect_exit 1 many.csv --vectors 12345 --ceiling 919380000
-expect_line 'Queues: 12,345 planned, 7,655 unmet'
-expect_line 'Vectors: 12,345 of 12,345 reserved, 0 left'
+  expect_exit 1 many.csv --vectors 12345 --ceiling 919380000 $order
+  expect_line 'Queues: 12,345 planned, 7,655 unmet'
+  expect_line 'Vectors: 12,345 of 12,345 reserved, 0 left'
 
-expect_exit 1 many.csv --vectors 20000 --ceiling 459735968
-expect_line 'Queues: 10,000 planned, 10,000 unmet'
-expect_line 'Interrupts/s: 459,690,000 of 459,735,968 reserved, 45,968 left'
+  expect_exit 1 many.csv --vectors 20000 --ceiling 459735968 $order
+  expect_line 'Queues: 10,000 planned, 10,000 unmet'
+  expect_line 'Interrupts/s: 459,690,000 of 459,735,968 reserved, 45,968 left'
+done
 
 # In order, the winners are exactly the first queues of the list.
 expect_exit 1 many.csv --vectors 12345 --ceiling 919380000 --in-order
@@ -51,7 +53,7 @@ awk 'BEGIN {
 }' > mixed.csv
 
 expect_rules() {
-  expect_exit 1 mixed.csv --vectors "$1" --ceiling "$2"
+  expect_exit 1 mixed.csv --vectors "$1" --ceiling "$2" --first-come
   tr , ' ' < mixed.csv > queues
   tr -d , < out | awk -v supply="$1" -v ceiling="$2" '
     function up(amount, by) { return int((amount + by - 1) / by) }
