@@ -1,14 +1,7 @@
 # Notes
 
 ## Open questions about the spec
-- **How does the invented card behave?** SPEC.md gives no formulas for latency, interrupt rate or
-  a queue's vectors. README.md gives the ones chosen, and src/card.stet has them all.
-- **Is a queue's packet rate an average or a limit?** It's taken as the most that the queue
-  receives in the long run, in bursts of any shape. So a worst-case interrupt rate is a sustained
-  one too, and a single second may have more. If `web` gets two seconds' packets in one, that second
-  can have about 60,000 interrupts, where 45,969 are reserved. Is the ceiling for every second?
-- **What is the best latency that an unmet queue "could get"?** Both readings are reported: with
-  what the planned queues left, and with the card and host to itself.
+None.
 
 ## Rules that must always hold
 1. The plan never uses more vectors than my card has.
@@ -26,6 +19,7 @@
 - Every number is whole, from 0 to 4,294,967,295, as in the card's 32-bit registers. A batch
   threshold is from 1 to 65,535, `--vector-packet-rate` is at least 1, and `--packet-ns` is at most
   1,000,000,000.
+- A packet rate is the most that a queue receives in the long run, in bursts of any shape.
 - Queues never share a vector, and a queue never takes more vectors than its packets need.
 - The planner doesn't look for the largest set of queues that fits, so one busy queue can shut out
   many quiet ones. A queue after an unmet one is still planned if it fits.

@@ -62,9 +62,9 @@ and a queue gives no largest burst. Packet rates, interrupt rates and the ceilin
 so a single second may have more.
 
 ## What's proved, and what isn't
-The proofs are about the card as src/card.stet models it. Apart from the count of its lines, they
+The proofs are about the card as src/card.stet models it. One counts the input's lines. The others
 start at the list of queues that was read, and stop at the finished plan, before it's printed. They
-hold whichever queues win.
+hold whichever queues win, in either order.
 
 **Proved of every finished plan:**
 - Each queue has one outcome. A planned queue has a setting in the card's range whose worst-case
