@@ -6,29 +6,41 @@ None.
 ## Rules that must always hold
 1. The plan never uses more vectors than my card has.
 2. The queues' worst-case interrupt rates never add up to more than my host's ceiling.
-3. A planned queue has settings that my card accepts, and its worst-case latency meets its target.
+3. A planned or late queue has settings that my card accepts. A planned queue's worst-case latency
+   meets its target.
 4. A queue that fails its reservation holds nothing.
 5. A queue is only reported as unmet if no setting meets its target with what's left.
 6. The best latency reported for an unmet queue can be had, and can't be beaten.
-7. A planned queue's vectors are never given more packets a second than they can carry and handle.
+7. A planned or late queue's vectors are never given more packets a second than they can carry and
+   handle.
 8. Every line below the header that isn't blank is exactly one queue in the plan, or the whole list
    is refused.
 9. Without `--first-come`, the same list and options always give the same plan.
+10. With `--fallback`, every queue gets a setting that my card accepts, and together they stay within
+    both budgets. There's no plan only if no such settings exist.
+11. A queue is only late if no setting meets its target with what it holds plus what's left.
+12. Without `--first-come`, changing a queue's target never changes the setting of a queue of higher
+    priority.
+
+Rules 4 to 6 concern runs without `--fallback`, since no queue is unmet with it.
 
 ## Other rules
-- Every number is whole, from 0 to 4,294,967,295, as in the card's 32-bit registers. A batch
-  threshold is from 1 to 65,535, `--vector-packet-rate` is at least 1, and `--packet-ns` is at most
-  1,000,000,000.
+- Every number that's given is whole, from 0 to 4,294,967,295, as in the card's 32-bit registers. A
+  batch threshold is from 1 to 65,535, `--vector-packet-rate` is at least 1, and `--packet-ns` is at
+  most 1,000,000,000.
+- A stretch, a stretched limit, the totals of a list that doesn't fit and the ceiling for no stretch
+  may be larger than that. They're exact, even where no option could be set so high.
 - A packet rate is the most that a queue receives in the long run, in bursts of any shape.
 - Queues never share a vector, and a queue never takes more vectors than its packets need.
 - The planner doesn't look for the largest set of queues that fits, so one busy queue can shut out
-  many quiet ones. A queue after an unmet one is still planned if it fits.
+  many quiet ones. A queue after an unmet one is still planned if it fits, even if its priority is
+  lower.
 - Of two settings with the same interrupt rate and latency, a queue gets the smaller batch.
 - Queue names can't be blank or repeated, going by how they're printed. Invisible characters, the
   kind of a space and how an accent is typed make no difference, and control characters all print as
   U+FFFD. Upper and lower case are different, and so are like letters of different alphabets.
 - Columns may come in any order. Other columns, blank lines, and plain spaces and tabs around a
-  cell are ignored. None of the three columns that are read may appear twice.
+  cell are ignored. None of the four columns that are read may appear twice.
 - A line ends with LF or CR LF. A CR by itself is part of a quoted cell, and is refused in any other.
 - One bad row refuses the whole file, and nothing is planned. A row of just commas is a bad row.
   A header with no rows is an empty plan.
