@@ -4,7 +4,7 @@ import ./budget { Budget, Share, Shortage }
 import ./card { Amount, Card, Load, Setting }
 import ./search
 
-pub data Queue { name: Text, packet_rate: Amount, target_us: Amount }
+pub data Queue { name: Text, packet_rate: Amount, target_us: Amount, priority: Amount = 0 }
 
 // A setting, with its worst-case latency and what it costs.
 pub data Schedule { setting: Setting, latency_us: Size, share: Share }

@@ -4,11 +4,12 @@ import ./card { Amount }
 import ./names { appearance }
 import ./planner { Queue }
 
-const columns = ["name", "packet_rate", "target_us"]
+const required_columns = ["name", "packet_rate", "target_us"]
+const columns = ["name", "packet_rate", "target_us", "priority"]
 
 type Name = Text where not it.is_blank() and not appearance(it).is_empty(), "can't be blank"
 
-data Row { name: Name, packet_rate: Amount, target_us: Amount }
+data Row { name: Name, packet_rate: Amount, target_us: Amount, priority: Amount? }
 Row is csv.Csv
 
 pub type Problem =
@@ -31,7 +32,7 @@ Problem is Shown {
 fn check_header(header: [Text]) {
   for column in columns {
     count = header.count(name => name.trim() == column)
-    if count == 0 { fail Problem.missing_column(column) }
+    if count == 0 and required_columns.has(column) { fail Problem.missing_column(column) }
     if count > 1 { fail Problem.repeated_column(column) }
   }
 }
@@ -90,12 +91,17 @@ pub fn parse(contents: [u8]) -> List<Queue> {
     }
 
     if step is not :row { panic("a line that isn't blank is a row, or is refused") }
-    row = reader.decode<Row>(csv.RecordOptions { trim_cells: true })
+    row = reader.decode<Row>(csv.RecordOptions { trim_cells: true, allow_missing: ["priority"] })
     if not appearances.add(appearance(row.name)) {
       fail Problem.repeated_name(reader.line, row.name)
     }
 
-    queues.push(Queue { name: row.name, packet_rate: row.packet_rate, target_us: row.target_us })
+    queues.push(Queue {
+      name: row.name,
+      packet_rate: row.packet_rate,
+      target_us: row.target_us,
+      priority: row.priority else 0,
+    })
   }
 
   if not has_header { fail Problem.missing_column(columns[0]) }

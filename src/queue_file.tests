@@ -34,6 +34,25 @@ test "other columns may share a name, but one that's read may not" {
     == "the header row has more than one column named target_us"
 }
 
+test "a priority is 0 if its cell is empty, or there's no such column" {
+  rows = "7,a,1,2\n,b,1,2\n \t,c,1,2\n\"\",d,1,2\n\" \",e,1,2\n 4294967295 ,f,1,2\n"
+  expect parse(" priority ,{header}{rows}").map(queue => queue.priority)
+    == [7, 0, 0, 0, 0, 4_294_967_295]
+  expect parse("{header}a,1,2\n")[0].priority == 0
+}
+
+test "a priority is refused as any other number is" {
+  start = "name,packet_rate,target_us,priority\na,1,2,3\nb,1,2"
+  expect complaint("{start},{each("low", "1.5")}\n")
+    == "priority: must be a whole number, on line 3"
+  expect complaint("{start},{each("-1", "4294967296")}\n")
+    == "priority: must be from 0 to 4,294,967,295, on line 3"
+  expect complaint("{start}\n")
+    == "a row has a different number of cells than the header, on line 3"
+  expect complaint("priority, priority,{header}")
+    == "the header row has more than one column named priority"
+}
+
 test "a cell of the header can't span lines" {
   expect complaint("\n\"a\nnote\",\"name\n\",packet_rate,target_us\n\n,a,1,x\n")
     == "a quote isn't closed, on line 2"
@@ -69,6 +88,20 @@ test "any list is read back whole, however it's laid out" (
   }
 
   expect parse(contents) == queues
+}
+
+test "any list's priorities are read back, however it's laid out" (
+  priorities: List<Amount?>,
+  turn: Turn,
+  spelling: Spelling,
+) {
+  var contents = line_of(["name", "packet_rate", "target_us", "priority"], turn, spelling)
+  for at, priority in priorities {
+    cell = if priority is some(number) { "{number}" } else { "" }
+    contents.add(line_of(["rx{at}", "1", "2", cell], turn, spelling))
+  }
+
+  expect parse(contents).map(queue => queue.priority) == priorities.map(priority => priority else 0)
 }
 
 test "a byte-order mark is skipped" { expect parse("\u{feff}{header}a,1,2\n")[0].name == "a" }
