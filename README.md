@@ -8,10 +8,10 @@ fewest interrupts, and then reserves its vectors and its share of the host's int
     stet release -o out/moderate
     out/moderate examples/queues.csv --vectors 8 --ceiling 200000
 
-The input is CSV with the columns `name`, `packet_rate` (packets a second) and `target_us`, from a
-file or standard input. A quoted cell may hold commas and doubled quotes, but no cell may span lines,
-in any column or in the header. A quote that's still open at the end of its line refuses the whole
-file, and the message names that line.
+The input is CSV with the columns `name`, `packet_rate` (packets a second) and `target_us`, and
+optionally `priority`, from a file or standard input. A quoted cell may hold commas and doubled
+quotes, but no cell may span lines, in any column or in the header. A quote that's still open at the
+end of its line refuses the whole file, and the message names that line.
 
 `--vectors` is the card's supply, and `--ceiling` is the most interrupts a second that the host
 allows. `--help` lists the options that describe the card. The example prints:
@@ -34,9 +34,11 @@ Latencies and rates are worst cases. An unmet queue's `best` is the lowest laten
 from what's left, if no other unmet queue took any. `best alone` is what it could get with the card
 and the host to itself. `none` means that no setting fits at any latency.
 
-If the budget is too small for all the queues, those that are earlier in the file win, so the same
-list and options always give the same plan. `--in-order` means that default. With `--first-come`, the
-queues race and those that reserve first win, so two runs may differ. Giving both is refused.
+If the budget is too small for all the queues, higher priorities reserve first. A priority is a whole
+number, and an empty cell, or no such column, means 0. Within one priority, the queues that are
+earlier in the file win, so the same list and options always give the same plan. `--in-order` means
+that default. With `--first-come`, the queues of each priority race and those that reserve first win,
+so two runs may differ. Giving both is refused. The tables are always in the order of the file.
 
 It exits with 0 if every queue is planned, 1 if any is unmet, 2 for bad options or input, and 3 if
 the plan couldn't be written. If its reader goes away, as with `| head`, it ends quietly with 141.
@@ -86,7 +88,7 @@ hold whichever queues win, in either order.
   rate is at most 2 a second above a mix that the timers and the packets allow.
 - A reservation records the queue's whole share if it fits what's left, and otherwise nothing. No
   other code records a share, and none is given back.
-- The loop behind the default order gives the queues their turns in the order of the list.
+- The loop behind the default order gives the queues their turns in the order that it's given.
 
 **Checked on every call.** A proof can't follow the ledger that the cores share from one call to the
 next. So the program stops, and prints no plan, sooner than break one of these rules:

@@ -17,13 +17,14 @@ const exit_bad_input = 2
 const exit_output_lost = 3
 
 // Plans a holdoff time and a batch threshold for each receive queue. FILE, or else standard input,
-// is CSV with the columns name, packet_rate (packets a second) and target_us.
+// is CSV with the columns name, packet_rate (packets a second) and target_us. It may also have a
+// priority column, where an empty cell means 0. Higher priorities reserve first.
 data Options {
   file: cli.FileOrDash?,
   vectors: Amount,  // the card's supply of interrupt vectors
   ceiling: Amount,  // the most interrupts a second that the host allows
-  in_order: Bool,  // if the budget runs short, earlier queues win (the default)
-  first_come: Bool,  // the queues race for the budget, so two runs may differ
+  in_order: Bool,  // within a priority, earlier queues win (the default)
+  first_come: Bool,  // within a priority, the queues race, so two runs may differ
   min_holdoff_us: Amount = 2,  // the card's shortest holdoff
   max_holdoff_us: Amount = 1000,  // the card's longest holdoff
   max_batch: Batch = 256,  // the card's largest batch threshold

@@ -180,6 +180,39 @@ test "a queue is planned on as many vectors as it takes to keep up" with scenari
   })
 }
 
+test "higher priorities reserve first, and the tables stay in file order" with scenarios {
+  input = """
+    name,packet_rate,target_us,priority
+    web,800000,50,1
+    storage,2400000,200,
+    backup,300000,1000,0
+    control,100,500,
+    trading,500000,10,5
+    sensor,20000,5,0
+
+    """
+  stdout = """
+    Planned    target   latency  holdoff  batch  vectors  interrupts/s
+    web         50 us     50 us    31 us     56        1        45,969
+    backup   1,000 us  1,000 us   931 us    256        1         2,243
+    control    500 us      8 us     2 us      1        1           100
+    trading     10 us     10 us     4 us      4        1       312,500
+
+    Unmet    target    best  best alone  why
+    storage  200 us    none       22 us  needs 32,131 interrupts/s
+    sensor     5 us  126 us        8 us  no setting is that fast
+
+    Queues: 4 planned, 2 unmet
+    Vectors: 4 of 8 reserved, 4 left
+    Interrupts/s: 360,812 of 370,000 reserved, 9,188 left
+
+    """
+  with_tool(() => {
+    expect run_command("--vectors 8 --ceiling 370000" + each("", " --first-come"), input: input)
+      == CommandResult { exit_code: 1, stdout }
+  })
+}
+
 fn options_for(card: Card, supply: Share) -> Text {
   "--vectors {supply.vectors} --ceiling {supply.rate} --min-holdoff-us {card.min_holdoff_us}"
     + " --max-holdoff-us {card.max_holdoff_us} --max-batch {card.max_batch}"
@@ -233,6 +266,18 @@ fn table_lines(heading: Text, rows: List<Text>) -> List<Text> {
   if rows.is_empty() { [] } else { [heading] + rows + [""] }
 }
 
+// The column of priorities is left out if they're all 0.
+fn list_of(queues: [Queue]) -> Text {
+  has_priorities = queues.any(queue => queue.priority > 0)
+  var list = "name,packet_rate,target_us" + if has_priorities { ",priority\n" } else { "\n" }
+  for queue in queues {
+    list.add("{queue.name},{queue.packet_rate},{queue.target_us}")
+    list.add(if has_priorities { ",{queue.priority}\n" } else { "\n" })
+  }
+
+  list
+}
+
 test "in every run, any list prints what planning one queue at a time gives" (
   small: SmallCard,
   contest: Contest,
@@ -241,8 +286,7 @@ test "in every run, any list prints what planning one queue at a time gives" (
   supply = contest.supply(card)
   queues = contest.queues(card)
   plan = model.plan_in_order(card, supply, queues)
-  rows = queues.map(queue => "{queue.name},{queue.packet_rate},{queue.target_us}\n")
-  input = "name,packet_rate,target_us\n" + rows.join("")
+  input = list_of(queues)
   arguments = options_for(card, supply) + each("", " --in-order")
   with_tool(() => {
     result = simulate(only: [], () => run_command(arguments, input: input))
@@ -279,6 +323,11 @@ test "bad options and bad input are refused with 2" with scenarios {
     )
     expect_refusal("x --vectors 4 --ceiling 9", "moderate: \"x\": no such file or folder\n")
     expect_refusal("--vectors 4 --ceiling 9", "queue named web, on line 3\n", web + "web,1,2\n")
+    expect_refusal(
+      "--vectors 8 --ceiling 200000",
+      "priority: must be a whole number, on line 3\n",
+      "name,packet_rate,target_us,priority\nweb,800000,50,1\nbackup,300000,1000,low\n",
+    )
   })
 }
 

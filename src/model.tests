@@ -53,14 +53,21 @@ fn why_unmet(card: Card, queue: Queue, left: Share) -> Reason {
   :short(:both, need)
 }
 
-// Plans the queues one at a time, in the order of the list.
+fn priorities_highest_first(queues: [Queue]) -> List<Int> {
+  Set.of(queues.map(queue => Int(queue.priority))).keys().sorted().reversed()
+}
+
+// Plans the queues one at a time, by priority and then in the order of the list.
 pub fn plan_in_order(card: Card, supply: Share, queues: [Queue]) -> Plan {
   var left = supply, granted = Map<Int, Schedule>()
-  for at, queue in queues {
-    if cheapest(card, queue) is some(schedule) and fits(schedule.share, left) {
-      left.vectors -= schedule.share.vectors
-      left.rate -= schedule.share.rate
-      granted[at] = schedule
+  for priority in priorities_highest_first(queues) {
+    for at, queue in queues {
+      if queue.priority != priority { continue }
+      if cheapest(card, queue) is some(schedule) and fits(schedule.share, left) {
+        left.vectors -= schedule.share.vectors
+        left.rate -= schedule.share.rate
+        granted[at] = schedule
+      }
     }
   }
 
@@ -83,7 +90,8 @@ pub fn plan_in_order(card: Card, supply: Share, queues: [Queue]) -> Plan {
 }
 
 type Slack = Int where -1 <= it <= 1
-data Rival { packets: u8, spare_us: u8, has_room: Bool }
+type Level = Int where 0 <= it <= 2
+data Rival { packets: u8, spare_us: u8, has_room: Bool, level: Level }
 type Rivals = List<Rival> where it.size <= 6
 
 // Generates queues that compete. Most can meet their targets, and each budget is within one of what
@@ -96,6 +104,7 @@ pub fn Contest.queues(self, card: Card) -> List<Queue> {
     name: "rx{at}",
     packet_rate: Int(@rivals[at].packets) * 10_000,
     target_us: max(quickest.latency_us + Int(@rivals[at].spare_us) % 40 - 1, 0),
+    priority: @rivals[at].level * 1000,
   })
 }
 

@@ -2,6 +2,7 @@
 import cores
 import ./budget { Budget, Share, Shortage }
 import ./card { Amount, Card, Load, Setting }
+import ./ranking
 import ./search
 
 pub data Queue { name: Text, packet_rate: Amount, target_us: Amount, priority: Amount = 0 }
@@ -31,7 +32,8 @@ pub data Plan { outcomes: List<Outcome>, supply: Share, left: Share }
   where outcomes.sum(outcome => outcome.share().vectors) == supply.vectors - left.vectors
     and outcomes.sum(outcome => outcome.share().rate) == supply.rate - left.rate
 
-// Which queue reserves first, which only matters if the budget is too small for them all.
+// Which queue of a priority reserves first, which only matters if the budget is too small for them
+// all. Either way, higher priorities reserve before lower ones.
 pub type Order =
   | as_ready   // Each reserves as soon as its search ends, so two runs may have different winners.
   | as_listed  // They search at once, and then reserve in the order of the list.
@@ -145,12 +147,24 @@ fn try_to_reserve(position: Int, wanted: Schedule?) -> Attempt {
   }
 }
 
-fn reserve_in_order(wanted: [Schedule?]) -> List<Attempt> {
-  // A queue's turn comes once every earlier queue has had its own, and before any later one's.
-  claim before try_to_reserve(position, _) { position == try_to_reserve.calls.size }
+// Returns an attempt for each turn.
+fn reserve_in_order(wanted: [Schedule?], turns: [Int]) -> List<Attempt> {
+  // A queue's turn comes once every queue ahead of it has had its own, and before any other's.
+  claim before try_to_reserve(position, _) { turns.get(try_to_reserve.calls.size) == position }
 
   var attempts = List<Attempt>()
-  for at, schedule in wanted { attempts.push(try_to_reserve(at, schedule)) }
+  for at in turns { attempts.push(try_to_reserve(at, wanted[at])) }
+  attempts
+}
+
+// Runs one race for each priority, and returns an attempt for each turn.
+fn race_by_priority(card: Card, queues: [Queue], turns: [Int]) -> List<Attempt> {
+  var attempts = List<Attempt>()
+  while attempts.size < turns.size {
+    rivals = turns[attempts.size..ranking.end_of_priority(queues, turns, attempts.size)]
+    attempts.append(cores.map(rivals, at => try_to_reserve(at, wanted_schedule(card, queues[at]))))
+  }
+
   attempts
 }
 
@@ -172,11 +186,13 @@ fn attempt_all(card: Card, queues: [Queue], order: Order) -> List<Attempt> {
 
   claim if order is :as_listed { reserve_in_order called }
 
-  match order {
-    :as_ready =>
-      cores.map(positions(queues), at => try_to_reserve(at, wanted_schedule(card, queues[at])))
-    :as_listed => reserve_in_order(cores.map(queues, queue => wanted_schedule(card, queue)))
+  turns = ranking.turns(queues)
+  by_turn = match order {
+    :as_ready => race_by_priority(card, queues, turns)
+    :as_listed => reserve_in_order(cores.map(queues, queue => wanted_schedule(card, queue)), turns)
   }
+
+  ranking.in_list_order(by_turn, turns)
 }
 
 fn outcome(card: Card, queue: Queue, attempt: Attempt, supply: Share, left: Share) -> Outcome {

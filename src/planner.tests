@@ -67,6 +67,20 @@ test "as they're ready, queues are planned at once, so a later one can win" {
   }
 }
 
+test "queues race only within a priority, so a lower one never wins" {
+  urgent = Queue { ..busy, priority: 1 }
+  with Budget = Ledger.new(Share { vectors: 1, rate: 800_000 }) {
+    plan = simulate(only: [], () => plan(sample_card, [busy, urgent, busy, urgent], :as_ready))
+    expect plan.outcomes[0] is :unmet(_) and plan.outcomes[2] is :unmet(_)
+    expect plan.outcomes.count(outcome => outcome is :planned(_)) == 1
+    sim.need_for_release(
+      "a run in which the later queue of a priority wins",
+      "the queues of a priority don't seem to race",
+      unless: plan.outcomes[3] is :planned(_),
+    )
+  }
+}
+
 // Adds up what the queues hold, so that it doesn't rely on the ledger's own count of what's left.
 fn is_within_budget(supply: Share) -> Bool {
   held = Budget.holdings().values()
@@ -116,6 +130,24 @@ fn check_outcome(card: Card, queue: Queue, outcome: Outcome, held: Share?, plan:
   }
 }
 
+// Whoever won the races, an unmet queue wouldn't fit even if lower priorities gave back their
+// shares.
+fn check_priorities(card: Card, queues: [Queue], plan: Plan) {
+  for at, queue in queues {
+    if plan.outcomes[at] is :planned(_) { continue }
+    need = model.cheapest(card, queue)?.share else continue
+    var room = plan.left
+    for other, rival in queues {
+      if rival.priority < queue.priority {
+        room.vectors += plan.outcomes[other].share().vectors
+        room.rate += plan.outcomes[other].share().rate
+      }
+    }
+
+    expect need.vectors > room.vectors or need.rate > room.rate
+  }
+}
+
 // Plans in many orders, and checks both budgets at every step and each outcome at the end.
 fn check_simulated_plan(card: Card, supply: Share, queues: [Queue]) {
   order = each(Order.all)
@@ -128,6 +160,8 @@ fn check_simulated_plan(card: Card, supply: Share, queues: [Queue]) {
     for at, queue in queues {
       check_outcome(card, queue, plan.outcomes[at], held.get(at), plan)
     }
+
+    check_priorities(card, queues, plan)
   }
 }
 
@@ -171,5 +205,27 @@ test "in listed order, any plan is what planning one queue at a time gives" (
   with Budget = Ledger.new(supply) {
     expect simulate(() => plan(card, queues, :as_listed))
       == model.plan_in_order(card, supply, queues)
+  }
+}
+
+test "in listed order, a queue's target never changes a higher priority's settings" (
+  small: SmallCard,
+  contest: Contest,
+  which: u8,
+  target: u8,
+) {
+  card = small.card()
+  supply = contest.supply(card)
+  var queues = contest.queues(card)
+  if queues.is_empty() { return }
+  changed = Int(which) % queues.size
+  before = with Budget = Ledger.new(supply) { plan(card, queues, :as_listed) }
+  queues[changed].target_us = Int(target) % 60
+  after = with Budget = Ledger.new(supply) { plan(card, queues, :as_listed) }
+  for at, queue in queues {
+    if queue.priority <= queues[changed].priority { continue }
+    if before.outcomes[at] is :planned(_) or after.outcomes[at] is :planned(_) {
+      expect after.outcomes[at] == before.outcomes[at]
+    }
   }
 }
