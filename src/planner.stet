@@ -100,7 +100,7 @@ spec fn is_true_reason(card: Card, queue: Queue, reason: Reason, left: Share) ->
   }
 }
 
-fn schedule(card: Card, load: Load, setting: Setting) -> Schedule {
+pub fn schedule(card: Card, load: Load, setting: Setting) -> Schedule {
   share = Share { vectors: load.vectors, rate: load.worst_rate(setting) }
   Schedule { setting, latency_us: card.worst_latency_us(setting), share }
 }

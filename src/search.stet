@@ -105,7 +105,7 @@ spec fn meets(card: Card, setting: Setting, target_us: Int) -> Bool {
 
 // Returns a setting with the lowest worst-case rate of all that meet the target. For each batch
 // threshold, that's the longest holdoff that the target leaves time for.
-fn quietest_meeting(card: Card, load: Load, target_us: Amount) -> Setting? {
+pub fn quietest_meeting(card: Card, load: Load, target_us: Size) -> Setting? {
   claim if result is some(found) { meets(card, found, target_us) }
   claim every other: Setting {
     if meets(card, other, target_us) {
@@ -142,7 +142,7 @@ fn quietest_meeting(card: Card, load: Load, target_us: Amount) -> Setting? {
 // Plans one queue, or returns none if its target is unmet by every setting. The plan asks for as
 // few interrupts as it can, to leave the most for other queues, and holds packets back no longer
 // than that takes.
-pub fn plan_queue(card: Card, load: Load, target_us: Amount) -> Setting? {
+pub fn plan_queue(card: Card, load: Load, target_us: Size) -> Setting? {
   claim never panics
   claim terminates
   claim if result is some(plan) {
