@@ -2,6 +2,7 @@
 // the program's functions, so that a slip in one of them can't change both.
 import ./budget { Share }
 import ./card { Card, Setting }
+import ./fallback { Minimum, Stretch }
 import ./planner { Outcome, Plan, Queue, Reason, Schedule, Unmet }
 import ./samples { all_settings }
 
@@ -89,6 +90,75 @@ pub fn plan_in_order(card: Card, supply: Share, queues: [Queue]) -> Plan {
   Plan { outcomes, supply, left }
 }
 
+// A queue with every schedule that it could have, the cheapest first and then the fastest.
+data Menu { queue: Queue, schedules: List<Schedule>, lowest_latency_us: Int }
+
+fn menu_for(card: Card, queue: Queue) -> Menu {
+  schedules = all_schedules(card, queue)
+  Menu {
+    queue,
+    schedules: schedules.sorted_by(schedule => (schedule.share.rate, schedule.latency_us)),
+    lowest_latency_us: schedules.map(schedule => schedule.latency_us).min()
+      else panic("no setting"),
+  }
+}
+
+fn Menu.floor(self) -> Share { @schedules[0].share }
+
+fn Menu.choice_at(self, percent: Int) -> Schedule {
+  target_us = if @queue.target_us == 0 and percent > 100 { 1 } else { @queue.target_us }
+  limit_us = max(target_us * percent / 100, @lowest_latency_us)
+  @schedules.first_where(schedule => schedule.latency_us <= limit_us) else panic("no setting")
+}
+
+fn total_at(menus: [Menu], percent: Int) -> Int {
+  menus.sum(menu => menu.choice_at(percent).share.rate)
+}
+
+pub fn minimum(card: Card, queues: [Queue]) -> Minimum {
+  floors = queues.map(queue => menu_for(card, queue).floor())
+  Minimum { vectors: floors.sum(floor => floor.vectors), rate: floors.sum(floor => floor.rate) }
+}
+
+// Tries each percentage in turn. Returns none if the floors don't fit.
+pub fn plan_with_fallback(card: Card, supply: Share, queues: [Queue]) -> fallback.Plan? {
+  least = minimum(card, queues)
+  if least.vectors > supply.vectors or least.rate > supply.rate { return none }
+  menus = queues.map(queue => menu_for(card, queue))
+  var given = Map<Int, Schedule>(), stretches = List<Stretch>()
+  for priority in priorities_highest_first(queues) {
+    lower = menus.filter(menu => menu.queue.priority < priority)
+    for_these_and_higher = supply.rate - lower.sum(menu => menu.floor().rate)
+    room = for_these_and_higher - total_rate(given)
+    peers = menus.filter(menu => menu.queue.priority == priority)
+    var percent = 100
+    while total_at(peers, percent) > room { percent += 1 }
+    if percent > 100 { stretches.push(Stretch { priority, percent }) }
+    for at, menu in menus {
+      if menu.queue.priority == priority { given[at] = menu.choice_at(percent) }
+    }
+
+    for at, queue in queues {
+      if queue.priority != priority or given[at].latency_us <= queue.target_us { continue }
+      stretched = given[at]
+      given[at] = cheapest(card, queue) else stretched
+      if total_rate(given) > for_these_and_higher { given[at] = stretched }
+    }
+  }
+
+  fallback.Plan {
+    schedules: List.filled_by(queues.size, at => given[at]),
+    supply,
+    left: Share { vectors: supply.vectors - least.vectors, rate: supply.rate - total_rate(given) },
+    stretches,
+    unstretched_rate: total_at(menus, 100),
+  }
+}
+
+fn total_rate(given: Map<Int, Schedule>) -> Int {
+  given.values().sum(schedule => schedule.share.rate)
+}
+
 type Slack = Int where -1 <= it <= 1
 type Level = Int where 0 <= it <= 2
 data Rival { packets: u8, spare_us: u8, has_room: Bool, level: Level }
@@ -114,6 +184,39 @@ pub fn Contest.supply(self, card: Card) -> Share {
     if @rivals[at].has_room and cheapest(card, queue) is some(schedule) {
       vectors += schedule.share.vectors
       rate += schedule.share.rate
+    }
+  }
+
+  Share { vectors: max(vectors, 0), rate: max(rate, 0) }
+}
+
+type Grant = floor | stretched | unstretched
+data Claimant { packets: u8, target: u8, level: Level, grant: Grant }
+type Claimants = List<Claimant> where it.size <= 6
+
+// Generates queues for --fallback. Some targets are 0 or can't be met, and the ceiling is within
+// one of a sum of floors, stretched rates and unstretched ones.
+pub data Squeeze { claimants: Claimants, stretch: u8, spare_vectors: u8, spare_rate: Slack }
+
+pub fn Squeeze.queues(self, card: Card) -> List<Queue> {
+  slowest = schedule_at(card, 0, Setting { holdoff_us: card.max_holdoff_us, batch: card.max_batch })
+  List.filled_by(@claimants.size, at => Queue {
+    name: "rx{at}",
+    packet_rate: Int(@claimants[at].packets) * 10_000,
+    target_us: Int(@claimants[at].target) % (slowest.latency_us + 2),
+    priority: @claimants[at].level * 1000,
+  })
+}
+
+pub fn Squeeze.supply(self, card: Card) -> Share {
+  var vectors = [0, 0, 0, 0, 0, 1, 9, -1][Int(@spare_vectors) % 8], rate: Int = @spare_rate
+  for at, queue in @queues(card) {
+    menu = menu_for(card, queue)
+    vectors += menu.floor().vectors
+    rate += match @claimants[at].grant {
+      :floor => menu.floor().rate
+      :stretched => menu.choice_at(101 + Int(@stretch)).share.rate
+      :unstretched => menu.choice_at(100).share.rate
     }
   }
 

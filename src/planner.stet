@@ -106,7 +106,7 @@ pub fn schedule(card: Card, load: Load, setting: Setting) -> Schedule {
 }
 
 // Returns the schedule that a queue asks for, or none if no setting meets its target.
-fn wanted_schedule(card: Card, queue: Queue) -> Schedule? {
+pub fn wanted_schedule(card: Card, queue: Queue) -> Schedule? {
   claim if result is some(wanted) { is_cheapest(card, queue, wanted) }
   claim if result is none {
     every setting: Setting { not meets_target(card, queue, setting) }

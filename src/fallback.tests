@@ -1,0 +1,86 @@
+import ./model { Squeeze }
+import ./samples { SmallCard, all_settings, sample_card }
+
+// It needs 45,969 interrupts a second for its target, and its floor is 4,122.
+const busy = Queue { name: "busy", packet_rate: 800_000, target_us: 50 }
+
+fn rates(queues: [Queue], ceiling: Amount) -> List<Int> {
+  result = plan(sample_card, queues, Share { vectors: 9, rate: ceiling })
+  result.schedules.map(schedule => Int(schedule.share.rate))
+}
+
+test "a higher priority takes all but the floors of lower ones" {
+  queues = [busy, Queue { ..busy, priority: 1 }]
+  expect rates(queues, 45_969 + 4122) == [4122, 45_969]
+  expect rates(queues, 45_969 + 4121)[1] < 45_969
+}
+
+test "leftovers go to the earlier queue, and before a lower priority" {
+  urgent = Queue { ..busy, priority: 1 }
+  stretched = stretch.schedule_at(sample_card, busy, 102).share.rate
+  expect rates([busy, urgent, urgent], 4122 + 45_969 + stretched) == [4122, 45_969, stretched]
+}
+
+test "the minimum is exact, even beyond what a budget can be" {
+  flood = Queue { ..busy, packet_rate: 4_294_967_295 }
+  card = Card { ..sample_card, vector_packet_rate: 1 }
+  expect plan(card, [flood, flood], Share {
+    vectors: 4_294_967_295,
+    rate: 4_294_967_295,
+  }) fails Minimum { vectors: 8_589_934_590, rate: 8_589_934_590 }
+}
+
+test "any plan is what trying every percentage and setting gives" (
+  small: SmallCard,
+  squeeze: Squeeze,
+) {
+  card = small.card()
+  queues = squeeze.queues(card)
+  supply = squeeze.supply(card)
+  expected = model.plan_with_fallback(card, supply, queues)
+  actual = plan(card, queues, supply) catch minimum {
+    expect expected is none and minimum == model.minimum(card, queues)
+    return
+  }
+
+  expect expected == actual
+}
+
+test "any plan stays within both budgets, and no late queue could be on time" (
+  small: SmallCard,
+  squeeze: Squeeze,
+) {
+  card = small.card()
+  queues = squeeze.queues(card)
+  supply = squeeze.supply(card)
+  Plan { schedules, left, .. } = plan(card, queues, supply) catch _ { return }
+  expect schedules.sum(schedule => schedule.share.vectors) + left.vectors == supply.vectors
+  expect schedules.sum(schedule => schedule.share.rate) + left.rate == supply.rate
+  for at, queue in queues {
+    expect all_settings(card).has(schedules[at].setting)
+    if is_late(queue, schedules[at]) and model.cheapest(card, queue) is some(wanted) {
+      expect wanted.share.rate > schedules[at].share.rate + left.rate
+    }
+  }
+}
+
+test "a queue's target never changes a higher priority's settings" (
+  small: SmallCard,
+  squeeze: Squeeze,
+  which: u8,
+  target: u8,
+) {
+  card = small.card()
+  supply = squeeze.supply(card)
+  var queues = squeeze.queues(card)
+  if queues.is_empty() { return }
+  changed = Int(which) % queues.size
+  before = plan(card, queues, supply) catch _ { return }
+  queues[changed].target_us = Int(target) % 60
+  after = plan(card, queues, supply)
+  for at, queue in queues {
+    if queue.priority > queues[changed].priority {
+      expect after.schedules[at] == before.schedules[at]
+    }
+  }
+}
