@@ -40,8 +40,46 @@ earlier in the file win, so the same list and options always give the same plan.
 that default. With `--first-come`, the queues of each priority race and those that reserve first win,
 so two runs may differ. Giving both is refused. The tables are always in the order of the file.
 
-It exits with 0 if every queue is planned, 1 if any is unmet, 2 for bad options or input, and 3 if
-the plan couldn't be written. If its reader goes away, as with `| head`, it ends quietly with 141.
+It exits with 0 if every queue is planned, 1 if any is unmet or late, 2 for bad options or input, 3 if
+the plan couldn't be written, and 4 if `--fallback` has no plan. If its reader goes away, as with
+`| head`, it ends quietly with 141.
+
+## A setting for every queue
+An unmet queue still receives packets. `--fallback` gives every queue a setting, by loosening targets
+until they all fit. It can't be given with `--first-come`.
+
+1. **Floors.** Each queue is first allowed its vectors and its floor, which is the lowest interrupt
+   rate of any of its settings. If those don't all fit, there's no plan, and the message gives both
+   totals.
+2. **Stretch.** Each priority then has its turn, highest first. Its room is the ceiling, less what
+   higher priorities got, less the floors of lower ones. Its stretch is the least whole percentage,
+   from 100 up, at which its queues fit that room together. Each queue is planned for its target times
+   that percentage, rounded down, but never below the card's lowest latency. Above 100%, a target of 0
+   counts as 1 us.
+3. **Leftovers.** Before the next priority, each of this one's late queues, in file order, changes to
+   the setting for its own target, if there is one and the extra interrupts still fit the room.
+
+A queue is late if its worst-case latency is above its own target, and otherwise it's planned. With
+`--fallback`, the example prints:
+
+    Planned    target   latency  holdoff  batch  vectors  interrupts/s
+    backup   1,000 us  1,000 us   931 us    256        1         2,243
+    control    500 us      8 us     2 us      1        1           100
+
+    Late     target  latency  holdoff  batch  vectors  interrupts/s
+    web       50 us    90 us    59 us    104        1        24,480
+    storage  200 us   360 us   291 us    256        3        19,645
+    trading   10 us    18 us    10 us     12        1       133,334
+    sensor     5 us     8 us     2 us      1        1        20,000
+
+    Queues: 2 planned, 4 late
+    Vectors: 8 of 8 reserved, 0 left
+    Interrupts/s: 199,802 of 200,000 reserved, 198 left
+    Priority 0: stretched to 180%
+    Ceiling for no stretch: 412,943
+
+Late queues reserve what their rows show. Each priority that was stretched above 100% has a line, and
+if there is any, the last line gives the sum of all queues' rates at 100%.
 
 ## The card
 A vector interrupts when its oldest packet has waited for the holdoff, or as soon as a batch of

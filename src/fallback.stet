@@ -23,6 +23,14 @@ pub data Minimum { vectors: Int, rate: Int }
 
 pub fn is_late(queue: Queue, schedule: Schedule) -> Bool { schedule.latency_us > queue.target_us }
 
+pub fn Plan.has_late(self, queues: [Queue]) -> Bool {
+  for at, queue in queues {
+    if is_late(queue, @schedules[at]) { return true }
+  }
+
+  false
+}
+
 // Returns the schedules of one priority's queues at this stretch, at which they have to fit `room`.
 // Each late one in turn then gets its own target, if the extra interrupts still fit.
 fn share_out(card: Card, queues: [Queue], percent: Percent, room: Int) -> List<Schedule> {

@@ -4,6 +4,7 @@ import io
 import system
 import ./budget { Budget, Ledger, Share }
 import ./card { Amount, Batch, Card, PacketTime, Positive }
+import ./fallback
 import ./planner { Queue }
 import ./queue_file
 import ./report
@@ -12,19 +13,26 @@ import ./report
 claim never uses Budget.hold except [budget.reserve]
 
 const exit_all_planned = 0
-const exit_some_unmet = 1
+const exit_some_missed = 1  // A queue is unmet or late.
 const exit_bad_input = 2
 const exit_output_lost = 3
+const exit_no_plan = 4
 
 // Plans a holdoff time and a batch threshold for each receive queue. FILE, or else standard input,
 // is CSV with the columns name, packet_rate (packets a second) and target_us. It may also have a
 // priority column, where an empty cell means 0. Higher priorities reserve first.
+//
+// With --fallback, each queue is first allowed its vectors and its lowest interrupt rate, and if
+// those don't all fit, the exit code is 4. Then each priority's targets, highest first, are
+// stretched by the least percentage that fits. Queues that miss their own targets are listed as
+// late.
 data Options {
   file: cli.FileOrDash?,
   vectors: Amount,  // the card's supply of interrupt vectors
   ceiling: Amount,  // the most interrupts a second that the host allows
   in_order: Bool,  // within a priority, earlier queues win (the default)
   first_come: Bool,  // within a priority, the queues race, so two runs may differ
+  fallback: Bool,  // give every queue a setting, even if it's then late
   min_holdoff_us: Amount = 2,  // the card's shortest holdoff
   max_holdoff_us: Amount = 1000,  // the card's longest holdoff
   max_batch: Batch = 256,  // the card's largest batch threshold
@@ -33,7 +41,8 @@ data Options {
   packet_ns: PacketTime = 250,  // the time to handle each packet
 }
   where min_holdoff_us <= max_holdoff_us, "--min-holdoff-us is above --max-holdoff-us",
-    not (in_order and first_come), "--in-order and --first-come can't both be given"
+    not (in_order and first_come), "--in-order and --first-come can't both be given",
+    not (fallback and first_come), "--fallback and --first-come can't both be given"
 
 Options is cli.Cli { file as "FILE" }
 
@@ -57,21 +66,30 @@ fn report_error(exit_code: u8, message: Str) -> u8 {
   io.report(exit_code, "moderate: {system.unquoted_line(message)}")
 }
 
+fn print_plan(text: Str, is_all_planned: Bool) -> u8 {
+  io.with_stdout(add => add(text)) catch e {
+    return report_error(exit_output_lost, "the output is incomplete: {e}")
+  }
+
+  if is_all_planned { exit_all_planned } else { exit_some_missed }
+}
+
+fn run_fallback(card: Card, queues: [Queue], supply: Share) -> u8 {
+  plan = fallback.plan(card, queues, supply) catch minimum {
+    return report_error(exit_no_plan, report.describe_minimum(minimum))
+  }
+
+  print_plan(report.render_fallback(queues, plan), not plan.has_late(queues))
+}
+
 fn main() -> u8 {
   options = cli.read<Options>("moderate") catch e { return cli.report(e) }
   queues = read_queues(options.file) catch e { return report_error(exit_bad_input, "{e}") }
 
   supply = Share { vectors: options.vectors, rate: options.ceiling }
+  if options.fallback { return run_fallback(options.card(), queues, supply) }
+
   order: planner.Order = if options.first_come { :as_ready } else { :as_listed }
   plan = with Budget = Ledger.new(supply) { planner.plan(options.card(), queues, order) }
-
-  io.with_stdout(add => add(report.render(queues, plan))) catch e {
-    return report_error(exit_output_lost, "the output is incomplete: {e}")
-  }
-
-  if plan.outcomes.all(outcome => outcome is :planned(_)) {
-    exit_all_planned
-  } else {
-    exit_some_unmet
-  }
+  print_plan(report.render(queues, plan), plan.outcomes.all(outcome => outcome is :planned(_)))
 }

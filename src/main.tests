@@ -1,7 +1,7 @@
 // These tests run the real main on a simulated machine.
 import sim
 import server/scenarios { CommandResult, run_command, start_command }
-import ./model { Contest }
+import ./model { Contest, Squeeze }
 import ./planner { Plan, Reason, Schedule }
 import ./samples { SmallCard }
 
@@ -213,6 +213,157 @@ test "higher priorities reserve first, and the tables stay in file order" with s
   })
 }
 
+test "with --fallback, targets are stretched until every queue fits" with scenarios {
+  stdout = """
+    Planned    target   latency  holdoff  batch  vectors  interrupts/s
+    backup   1,000 us  1,000 us   931 us    256        1         2,243
+    control    500 us      8 us     2 us      1        1           100
+
+    Late     target  latency  holdoff  batch  vectors  interrupts/s
+    web       50 us    90 us    59 us    104        1        24,480
+    storage  200 us   360 us   291 us    256        3        19,645
+    trading   10 us    18 us    10 us     12        1       133,334
+    sensor     5 us     8 us     2 us      1        1        20,000
+
+    Queues: 2 planned, 4 late
+    Vectors: 8 of 8 reserved, 0 left
+    Interrupts/s: 199,802 of 200,000 reserved, 198 left
+    Priority 0: stretched to 180%
+    Ceiling for no stretch: 412,943
+
+    """
+  with_tool(() => {
+    expect run_command("--vectors 8 --ceiling 200000 --fallback", input: example_queues)
+      == CommandResult { exit_code: 1, stdout }
+  })
+}
+
+test "only the priority that doesn't fit is stretched, and its leftovers are used" with scenarios {
+  input = """
+    name,packet_rate,target_us,priority
+    backup,300000,1000,
+    web,800000,50,1
+    dns,200000,100,1
+    video,900000,20,1
+    trading,500000,10,2
+
+    """
+  stdout = """
+    Planned    target   latency  holdoff  batch  vectors  interrupts/s
+    backup   1,000 us  1,000 us   931 us    256        1         2,243
+    dns        100 us    100 us    78 us     68        1        15,574
+    trading     10 us     10 us     4 us      4        1       312,500
+
+    Late   target  latency  holdoff  batch  vectors  interrupts/s
+    web     50 us    60 us    38 us     68        1        37,694
+    video   20 us    24 us    13 us     24        1       111,219
+
+    Queues: 3 planned, 2 late
+    Vectors: 5 of 5 reserved, 0 left
+    Interrupts/s: 479,230 of 480,000 reserved, 770 left
+    Priority 1: stretched to 120%
+    Ceiling for no stretch: 516,286
+
+    """
+  with_tool(() => {
+    expect run_command("--vectors 5 --ceiling 480000 --fallback", input: input)
+      == CommandResult { exit_code: 1, stdout }
+  })
+}
+
+test "a target that no setting meets is late, with no stretch" with scenarios {
+  stdout = """
+    Planned    target   latency  holdoff  batch  vectors  interrupts/s
+    web         50 us     50 us    31 us     56        1        45,969
+    storage    200 us    200 us   135 us    240        3        32,131
+    backup   1,000 us  1,000 us   931 us    256        1         2,243
+    control    500 us      8 us     2 us      1        1           100
+    trading     10 us     10 us     4 us      4        1       312,500
+
+    Late    target  latency  holdoff  batch  vectors  interrupts/s
+    sensor    5 us     8 us     2 us      1        1        20,000
+
+    Queues: 5 planned, 1 late
+    Vectors: 8 of 9 reserved, 1 left
+    Interrupts/s: 412,943 of 500,000 reserved, 87,057 left
+
+    """
+  with_tool(() => {
+    expect run_command("--vectors 9 --ceiling 500000 --fallback", input: example_queues)
+      == CommandResult { exit_code: 1, stdout }
+  })
+}
+
+test "with --fallback and no late queue, the exit code is 0" with scenarios {
+  input = """
+    name,packet_rate,target_us
+    web,800000,50
+    storage,2400000,200
+    backup,300000,1000
+    control,100,500
+
+    """
+  stdout = """
+    Planned    target   latency  holdoff  batch  vectors  interrupts/s
+    web         50 us     50 us    31 us     56        1        45,969
+    storage    200 us    200 us   135 us    240        3        32,131
+    backup   1,000 us  1,000 us   931 us    256        1         2,243
+    control    500 us      8 us     2 us      1        1           100
+
+    Queues: 4 planned, 0 late
+    Vectors: 6 of 6 reserved, 0 left
+    Interrupts/s: 80,443 of 80,443 reserved, 0 left
+
+    """
+  with_tool(() => {
+    expect run_command("--vectors 6 --ceiling 80443 --fallback", input: input)
+      == CommandResult { stdout }
+  })
+}
+
+const web_and_tap = web + "tap,1500000,0\n"
+
+test "a ceiling that just covers the floors gives a plan" with scenarios {
+  stdout = """
+    Late  target   latency   holdoff  batch  vectors  interrupts/s
+    web    50 us  1,069 us  1,000 us    256        1         4,122
+    tap     0 us  1,069 us  1,000 us    256        2         7,852
+
+    Queues: 0 planned, 2 late
+    Vectors: 3 of 3 reserved, 0 left
+    Interrupts/s: 11,974 of 11,974 reserved, 0 left
+    Priority 0: stretched to 106,900%
+    Ceiling for no stretch: 1,170,969
+
+    """
+  with_tool(() => {
+    expect run_command("--vectors 3 --ceiling 11974 --fallback", input: web_and_tap)
+      == CommandResult { exit_code: 1, stdout }
+  })
+}
+
+test "if the floors don't fit, there's no plan, and the exit code is 4" with scenarios {
+  with_tool(() => {
+    budgets = each("--vectors 3 --ceiling 11973", "--vectors 2 --ceiling 11974")
+    expect run_command("{budgets} --fallback", input: web_and_tap) == CommandResult {
+      exit_code: 4,
+      stderr: "moderate: the list needs at least 3 vectors and 11,974 interrupts/s\n",
+    }
+
+    expect run_command("web.csv --vectors 0 --ceiling 9000 --fallback") == CommandResult {
+      exit_code: 4,
+      stderr: "moderate: the list needs at least 1 vector and 4,122 interrupts/s\n",
+    }
+  })
+}
+
+test "--help explains priorities and --fallback" with scenarios {
+  with_tool(() => {
+    help = run_command("--help").stdout
+    expect help.contains("Higher priorities reserve first") and help.contains("With --fallback")
+  })
+}
+
 fn options_for(card: Card, supply: Share) -> Text {
   "--vectors {supply.vectors} --ceiling {supply.rate} --min-holdoff-us {card.min_holdoff_us}"
     + " --max-holdoff-us {card.max_holdoff_us} --max-batch {card.max_batch}"
@@ -234,17 +385,28 @@ fn why_words(reason: Reason) -> Text {
   }
 }
 
+const schedule_heading = "target latency holdoff batch vectors interrupts/s"
+
+fn schedule_words(schedule: Schedule) -> Text {
+  Schedule { setting, latency_us, share } = schedule
+  "{latency_us} us {setting.holdoff_us} us {setting.batch} {share.vectors} {share.rate}"
+}
+
+fn plain_lines(output: Str) -> List<Text> {
+  printed = output.replace(",", "")
+  printed.lines().map(line => line.words().list().join(" "))
+}
+
 // Returns the lines that a plan should print, with single spaces and no commas.
 fn expected_lines(queues: [Queue], plan: Plan) -> List<Text> {
   var planned = List<Text>(), unmet = List<Text>(), vectors = 0, rate = 0
   for at, queue in queues {
     start = "{queue.name} {queue.target_us} us"
     match plan.outcomes[at] {
-      :planned(Schedule { setting, latency_us, share }) => {
-        times = "{latency_us} us {setting.holdoff_us} us"
-        planned.push("{start} {times} {setting.batch} {share.vectors} {share.rate}")
-        vectors += share.vectors
-        rate += share.rate
+      :planned(schedule) => {
+        planned.push("{start} {schedule_words(schedule)}")
+        vectors += schedule.share.vectors
+        rate += schedule.share.rate
       }
       :unmet(details) => {
         latencies = "{best_words(details.best)} {best_words(details.best_alone)}"
@@ -253,7 +415,7 @@ fn expected_lines(queues: [Queue], plan: Plan) -> List<Text> {
     }
   }
 
-  table_lines("Planned target latency holdoff batch vectors interrupts/s", planned)
+  table_lines("Planned {schedule_heading}", planned)
     + table_lines("Unmet target best best alone why", unmet)
     + [
       "Queues: {planned.size} planned {unmet.size} unmet",
@@ -290,12 +452,61 @@ test "in every run, any list prints what planning one queue at a time gives" (
   arguments = options_for(card, supply) + each("", " --in-order")
   with_tool(() => {
     result = simulate(only: [], () => run_command(arguments, input: input))
-    printed = result.stdout.replace(",", "")
-    expect printed.lines().map(line => line.words().list().join(" "))
-      == expected_lines(queues, plan)
+    expect plain_lines(result.stdout) == expected_lines(queues, plan)
     expect result.exit_code
       == if plan.outcomes.any(outcome => outcome is :unmet(_)) { 1 } else { 0 }
     expect result.stderr == ""
+  })
+}
+
+fn expected_fallback_lines(queues: [Queue], plan: fallback.Plan) -> List<Text> {
+  var planned = List<Text>(), late = List<Text>()
+  for at, queue in queues {
+    row = "{queue.name} {queue.target_us} us {schedule_words(plan.schedules[at])}"
+    if plan.schedules[at].latency_us <= queue.target_us {
+      planned.push(row)
+    } else {
+      late.push(row)
+    }
+  }
+
+  vectors = plan.schedules.sum(schedule => schedule.share.vectors)
+  rate = plan.schedules.sum(schedule => schedule.share.rate)
+  var lines = table_lines("Planned {schedule_heading}", planned)
+    + table_lines("Late {schedule_heading}", late)
+    + [
+      "Queues: {planned.size} planned {late.size} late",
+      "Vectors: {vectors} of {plan.supply.vectors} reserved {plan.left.vectors} left",
+      "Interrupts/s: {rate} of {plan.supply.rate} reserved {plan.left.rate} left",
+    ]
+  for stretch in plan.stretches {
+    lines.push("Priority {stretch.priority}: stretched to {stretch.percent}%")
+  }
+
+  if plan.stretches.size > 0 {
+    lines.push("Ceiling for no stretch: {plan.unstretched_rate}")
+  }
+
+  lines
+}
+
+test "with --fallback, any list prints what the plain planner gives" (
+  small: SmallCard,
+  squeeze: Squeeze,
+) with scenarios {
+  card = small.card()
+  supply = squeeze.supply(card)
+  queues = squeeze.queues(card)
+  arguments = options_for(card, supply) + each(" --fallback", " --fallback --in-order")
+  with_tool(() => {
+    result = run_command(arguments, input: list_of(queues))
+    if model.plan_with_fallback(card, supply, queues) is some(plan) {
+      lines = expected_fallback_lines(queues, plan)
+      expect plain_lines(result.stdout) == lines and result.stderr == ""
+      expect result.exit_code == if lines.has("Late {schedule_heading}") { 1 } else { 0 }
+    } else {
+      expect result.exit_code == 4 and result.stdout == ""
+    }
   })
 }
 
@@ -320,6 +531,10 @@ test "bad options and bad input are refused with 2" with scenarios {
     expect_refusal(
       "web.csv --vectors 4 --ceiling 9 --in-order --first-come",
       "--in-order and --first-come can't both be given",
+    )
+    expect_refusal(
+      "web.csv --vectors 4 --ceiling 9 --fallback --first-come",
+      "--fallback and --first-come can't both be given",
     )
     expect_refusal("x --vectors 4 --ceiling 9", "moderate: \"x\": no such file or folder\n")
     expect_refusal("--vectors 4 --ceiling 9", "queue named web, on line 3\n", web + "web,1,2\n")

@@ -1,21 +1,22 @@
 // Lays a plan out for people to read.
 import unicode
 import ./budget { Share, Shortage }
+import ./fallback
 import ./names
 import ./planner { Plan, Queue, Reason, Schedule, Unmet }
 
 // A wider name pushes its own row out of line, so that it can't make every other row as long.
 const max_name_width = 80
 
-const planned_heading: List<Text> = [
-  "Planned", "target", "latency", "holdoff", "batch", "vectors", "interrupts/s",
+const schedule_columns: List<Text> = [
+  "target", "latency", "holdoff", "batch", "vectors", "interrupts/s",
 ]
 
 const unmet_heading: List<Text> = ["Unmet", "target", "best", "best alone", "why"]
 
 fn micros(time_us: Int) -> Text { "{time_us.with_commas()} us" }
 
-fn planned_row(queue: Queue, schedule: Schedule) -> List<Text> {
+fn schedule_row(queue: Queue, schedule: Schedule) -> List<Text> {
   [
     queue.name,
     micros(queue.target_us),
@@ -63,6 +64,10 @@ fn usage(what: Str, supply: Int, left: Int) -> Text {
   "{what}: {reserved.with_commas()} of {supply.with_commas()} reserved, {left.with_commas()} left\n"
 }
 
+fn totals(supply: Share, left: Share) -> Text {
+  usage("Vectors", supply.vectors, left.vectors) + usage("Interrupts/s", supply.rate, left.rate)
+}
+
 // `plan` has to be the plan for these queues.
 pub fn render(queues: [Queue], plan: Plan) -> Text {
   require queues.size == plan.outcomes.size
@@ -70,16 +75,50 @@ pub fn render(queues: [Queue], plan: Plan) -> Text {
   var planned = List<List<Text>>(), unmet = List<List<Text>>()
   for at, queue in queues {
     match plan.outcomes[at] {
-      :planned(schedule) => planned.push(planned_row(queue, schedule))
+      :planned(schedule) => planned.push(schedule_row(queue, schedule))
       :unmet(details) => unmet.push(unmet_row(queue, details))
     }
   }
 
-  section(planned_heading, planned, [:right, :right, :right, :right, :right, :right])
+  schedule_section("Planned", planned)
     + section(unmet_heading, unmet, [:right, :right, :right, :left])
     + "Queues: {planned.size.with_commas()} planned, {unmet.size.with_commas()} unmet\n"
-    + usage("Vectors", plan.supply.vectors, plan.left.vectors)
-    + usage("Interrupts/s", plan.supply.rate, plan.left.rate)
+    + totals(plan.supply, plan.left)
+}
+
+// `plan` has to be the plan for these queues.
+pub fn render_fallback(queues: [Queue], plan: fallback.Plan) -> Text {
+  require queues.size == plan.schedules.size
+
+  var planned = List<List<Text>>(), late = List<List<Text>>()
+  for at, queue in queues {
+    row = schedule_row(queue, plan.schedules[at])
+    if fallback.is_late(queue, plan.schedules[at]) { late.push(row) } else { planned.push(row) }
+  }
+
+  schedule_section("Planned", planned)
+    + schedule_section("Late", late)
+    + "Queues: {planned.size.with_commas()} planned, {late.size.with_commas()} late\n"
+    + totals(plan.supply, plan.left)
+    + describe_stretches(plan)
+}
+
+fn describe_stretches(plan: fallback.Plan) -> Text {
+  if plan.stretches.is_empty() { return "" }
+  lines = plan.stretches.map(stretch => {
+    "Priority {stretch.priority.with_commas()}: stretched to {stretch.percent.with_commas()}%\n"
+  })
+
+  lines.join("") + "Ceiling for no stretch: {plan.unstretched_rate.with_commas()}\n"
+}
+
+pub fn describe_minimum(minimum: fallback.Minimum) -> Text {
+  vectors = minimum.vectors.with_noun("vector", "vectors")
+  "the list needs at least {vectors} and {minimum.rate.with_commas()} interrupts/s"
+}
+
+fn schedule_section(title: Text, take rows: List<List<Text>>) -> Text {
+  section([title] + schedule_columns, rows, [:right, :right, :right, :right, :right, :right])
 }
 
 // Returns a table and a blank line, or nothing if there are no rows. Each row begins with a name,

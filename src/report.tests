@@ -104,3 +104,16 @@ test "names line up by their width on the screen, as far as 80 columns" {
   cells = "   55 us  70 us       60 us  no setting is that fast"
   expect widths == [80, 80, 80, 81].map(name_width => name_width + cells.size)
 }
+
+test "each stretched priority has a line, with commas in its numbers" {
+  stretches: List<fallback.Stretch> = [
+    fallback.Stretch { priority: 1000, percent: 101 },
+    fallback.Stretch { priority: 0, percent: 2500 },
+  ]
+  plan = fallback.Plan { schedules: [], supply, left: supply, stretches, unstretched_rate: 70_000 }
+  expect render_fallback([], plan).lines()[3..] == [
+    "Priority 1,000: stretched to 101%",
+    "Priority 0: stretched to 2,500%",
+    "Ceiling for no stretch: 70,000",
+  ]
+}
