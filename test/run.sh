@@ -92,6 +92,55 @@ for _ in 1 2 3; do
   cmp expected out
 done
 
+# Prints a list of $1 queues with tight targets, in $2 priorities.
+ranked_queues() {
+  awk -v count="$1" -v levels="$2" 'BEGIN {
+    print "name,packet_rate,target_us,priority"
+    for (at = 1; at <= count; at++) {
+      print "rx" at "," at * 7919 % 3000001 "," at * 31 % 40 "," at % levels
+    }
+  }'
+}
+
+# However many priorities 2,048 queues have, planning them takes under a second. That's 0.2 s at worst
+# on four cores. A busy machine gets three tries.
+for levels in 1 16 1024 2048; do
+  ranked_queues 2048 $levels > ranked.csv
+  for option in --in-order --first-come --fallback; do
+    for _ in 1 2 3; do
+      code=0
+      timeout 1 "$PROGRAM" ranked.csv --vectors 9000 --ceiling 21000000 $option > out || code=$?
+      [ "$code" = 124 ] || break
+    done
+    [ "$code" = 1 ] || { echo "$levels priorities, $option: it failed, or took too long"; exit 1; }
+  done
+done
+
+# With one queue in each priority there's nobody to race, so the last queues of this list win.
+sed '1s/$/,priority/; 2,$s/^rx\([0-9]*\).*/&,\1/' many.csv > rising.csv
+seq 7656 20000 | sed 's/^/rx/' > expected
+for order in --in-order --first-come; do
+  expect_exit 1 rising.csv --vectors 12345 --ceiling 919380000 $order
+  sed -n '2,12346s/ .*//p' out | diff expected -
+done
+
+# With --fallback, each queue of a long list has a row, and the rows add up to the totals.
+ranked_queues 20000 5000 > ranked.csv
+expect_exit 1 ranked.csv --vectors 60000 --ceiling 1000000000 --fallback
+tr -d , < out | awk '
+  function check(holds, what) { if (!holds) { print what ": " $0; failed = 1; exit } }
+
+  /^(Planned|Late) / { table = $1 }
+  /^rx/ {
+    check(!seen[$1]++ && ($4 > $2) == (table == "Late"), "a wrong or repeated row")
+    rows++; vectors += $9; rate += $10
+  }
+
+  /^Vectors:/ { check($2 == vectors && vectors <= 60000, "a wrong total") }
+  /^Interrupts/ { check($2 == rate && rate <= 1000000000, "a wrong total") }
+  END { if (!failed) check(rows == 20000, "rows are missing"); exit failed }
+'
+
 # Every row of a long list is in the plan. The proofs don't cover reading the file or printing.
 queues 100000 100 500 | sed G > spaced.csv
 expect_exit 0 spaced.csv --vectors 100000 --ceiling 10000000 --max-batch 1
@@ -107,6 +156,15 @@ expect_line 'Queues: 1 planned, 7 unmet'
 expect_exit 1 largest.csv --vectors $most --ceiling $most --min-holdoff-us $most \
   --max-holdoff-us $most --max-batch 65535 --interrupt-us $most --packet-ns 1000000000
 expect_line 'Queues: 0 planned, 8 unmet'
+expect_exit 4 largest.csv --vectors $most --ceiling $most --vector-packet-rate 1 --fallback
+grep -qF 'at least 34,359,738,360 vectors and 34,359,738,360 interrupts/s' err
+
+# On the slowest card, a target of 0 is stretched to hours, and the largest target with it.
+printf 'name,packet_rate,target_us,priority\na,2147450880,0,%s\nb,0,%s,%s\n' $most $most $most \
+  > slowest.csv
+expect_exit 1 slowest.csv --vectors $most --ceiling 532754 --min-holdoff-us $most \
+  --max-holdoff-us $most --max-batch 65535 --interrupt-us $most --packet-ns 1000000000 --fallback
+expect_line 'Priority 4,294,967,295: stretched to 7,412,393,459,000%'
 
 # A long cell changes nothing else in the plan, wherever it is, and isn't paid for again by each
 # queue, which would take minutes or gigabytes.
