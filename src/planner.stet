@@ -147,20 +147,55 @@ fn try_to_reserve(position: Int, wanted: Schedule?) -> Attempt {
   }
 }
 
+// The ledger has been charged once for each granted attempt, and for nothing else.
+spec fn are_charged(attempts: [Attempt], turns: [Int]) -> Bool {
+  attempts.size <= turns.size
+    and Budget.hold.calls.size == attempts.count(attempt => attempt is :granted(_))
+    and every turn, attempt in attempts {
+      if attempt is :granted(schedule) { Budget.hold(turns[turn], schedule.share) called }
+    }
+}
+
 // Returns an attempt for each turn.
 fn reserve_in_order(wanted: [Schedule?], turns: [Int]) -> List<Attempt> {
+  proved require ranking.is_one_each(turns, wanted.size)
+
   // A queue's turn comes once every queue ahead of it has had its own, and before any other's.
   claim before try_to_reserve(position, _) { turns.get(try_to_reserve.calls.size) == position }
 
+  claim result.size == turns.size and are_charged(result, turns)
+  claim every turn, attempt in result { is_attempt_at(wanted[turns[turn]], attempt) }
+
   var attempts = List<Attempt>()
-  for at in turns { attempts.push(try_to_reserve(at, wanted[at])) }
+  for turn, at in turns {
+    invariant every earlier in 0..turn { try_to_reserve(turns[earlier], _) returned _ }
+
+    attempts.push(try_to_reserve(at, wanted[at]))
+  }
+
   attempts
 }
 
 // Runs one race for each priority, and returns an attempt for each turn.
 fn race_by_priority(card: Card, queues: [Queue], turns: [Int]) -> List<Attempt> {
+  proved require ranking.is_one_each(turns, queues.size)
+
+  claim result.size == turns.size and are_charged(result, turns)
+  claim every turn, attempt in result {
+    is_attempt_at(wanted_schedule(card, queues[turns[turn]]), attempt)
+  }
+
   var attempts = List<Attempt>()
   while attempts.size < turns.size {
+    invariant every turn in 0..attempts.size { try_to_reserve(turns[turn], _) returned _ }
+    invariant attempts.size == 0
+      or attempts.size >= turns.size
+      or queues[turns[attempts.size - 1]].priority != queues[turns[attempts.size]].priority
+    invariant are_charged(attempts, turns)
+    invariant every turn, attempt in attempts {
+      is_attempt_at(wanted_schedule(card, queues[turns[turn]]), attempt)
+    }
+
     rivals = turns[attempts.size..ranking.end_of_priority(queues, turns, attempts.size)]
     attempts.append(cores.map(rivals, at => try_to_reserve(at, wanted_schedule(card, queues[at]))))
   }
@@ -275,6 +310,17 @@ pub fn plan(card: Card, queues: [Queue], order: Order) -> Plan {
   claim Budget.hold.calls.size == result.outcomes.count(outcome => outcome is :planned(_))
 
   claim if order is :as_listed { reserve_in_order called }
+
+  // A queue only tries to reserve once all those of higher priority have. Unless they race, it also
+  // waits for the earlier queues of its own.
+  claim before try_to_reserve(at, _) {
+    every other in 0..queues.size {
+      if ranking.outranks(queues, other, at)
+          or (order is :as_listed and ranking.is_earlier_peer(queues, other, at)) {
+        try_to_reserve(other, _) returned _
+      }
+    }
+  }
 
   supply = Budget.left()
   attempts = attempt_all(card, queues, order)
