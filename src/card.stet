@@ -69,6 +69,10 @@ pub fn Card.worst_latency_us(self, setting: Setting) -> Size {
 }
 
 pub fn Card.lowest_latency_us(self) -> Size {
+  claim every setting: Setting {
+    if @accepts(setting) { result <= @worst_latency_us(setting) }
+  }
+
   @worst_latency_us(Setting { holdoff_us: @min_holdoff_us, batch: 1 })
 }
 
@@ -76,7 +80,13 @@ pub fn Card.slowest_setting(self) -> Setting {
   Setting { holdoff_us: @max_holdoff_us, batch: @max_batch }
 }
 
-pub fn Card.highest_latency_us(self) -> Size { @worst_latency_us(@slowest_setting()) }
+pub fn Card.highest_latency_us(self) -> Size {
+  claim every setting: Setting {
+    if @accepts(setting) { @worst_latency_us(setting) <= result }
+  }
+
+  @worst_latency_us(@slowest_setting())
+}
 
 // The packets that a queue receives each second, and the vectors that they're spread over.
 pub data Load { packet_rate: Amount, vectors: Positive }

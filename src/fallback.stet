@@ -3,7 +3,7 @@
 // Nothing races for the budgets here, so this needs no ledger.
 import parallel
 import ./budget { Share }
-import ./card { Amount, Card }
+import ./card { Amount, Card, Load, Setting }
 import ./planner { Queue, Schedule }
 import ./ranking
 import ./stretch { Percent, floor_rate }
@@ -31,9 +31,38 @@ pub fn Plan.has_late(self, queues: [Queue]) -> Bool {
   false
 }
 
-// Returns the schedules of one priority's queues at this stretch, at which they have to fit `room`.
-// Each late one in turn then gets its own target, if the extra interrupts still fit.
+// A queue that's on time has its cheapest schedule. One that's late would need more than `spare`
+// further interrupts for any setting that meets its target.
+spec fn is_settled(card: Card, queue: Queue, schedule: Schedule, spare: Int) -> Bool {
+  if schedule.latency_us <= queue.target_us { return planner.is_cheapest(card, queue, schedule) }
+  planner.is_accurate(card, queue, schedule) and every setting: Setting {
+    if planner.meets_target(card, queue, setting) {
+      card.load(queue.packet_rate).worst_rate(setting) > schedule.share.rate + spare
+    }
+  }
+}
+
+spec fn total_rate(schedules: [Schedule]) -> Int { schedules.sum(schedule => schedule.share.rate) }
+
+spec fn total_floor(card: Card, queues: [Queue]) -> Int {
+  queues.sum(queue => floor_rate(card, queue))
+}
+
+// Returns the schedules of one priority's queues at this stretch. Each late one in turn then gets
+// its own target, if the extra interrupts still fit `room`.
 fn share_out(card: Card, queues: [Queue], percent: Percent, room: Int) -> List<Schedule> {
+  proved require stretch.total_at(card, queues, percent) <= room
+
+  claim result.size == queues.size
+  claim total_floor(card, queues) <= total_rate(result) <= room
+  claim every at, queue in queues {
+    is_settled(card, queue, result[at], room - total_rate(result))
+  }
+
+  claim every at, queue in queues {
+    result[at] == stretch.schedule_at(card, queue, percent) or not is_late(queue, result[at])
+  }
+
   var schedules = parallel.map(queues, queue => stretch.schedule_at(card, queue, percent))
   on_target = parallel.filled_by(queues.size, at => {
     if is_late(queues[at], schedules[at]) {
@@ -45,6 +74,13 @@ fn share_out(card: Card, queues: [Queue], percent: Percent, room: Int) -> List<S
 
   var spare = room - schedules.sum(schedule => schedule.share.rate)
   for at in 0..queues.size {
+    invariant schedules.size == queues.size and 0 <= spare == room - total_rate(schedules)
+    invariant every done in 0..at { is_settled(card, queues[done], schedules[done], spare) }
+    invariant every other in 0..queues.size {
+      schedules[other] == stretch.schedule_at(card, queues[other], percent)
+        or (other < at and not is_late(queues[other], schedules[other]))
+    }
+
     wanted = on_target[at] else continue
     extra = wanted.share.rate - schedules[at].share.rate
     if extra <= spare {
@@ -58,6 +94,37 @@ fn share_out(card: Card, queues: [Queue], percent: Percent, room: Int) -> List<S
 
 // Fails with the Minimum if the supply doesn't cover it.
 pub fn plan(card: Card, queues: [Queue], supply: Share) -> Plan {
+  claim fails
+    == (queues.sum(queue => card.vectors_for(queue.packet_rate)) > supply.vectors
+      or total_floor(card, queues) > supply.rate)
+
+  claim if fails Minimum(needed) {
+    needed.vectors == queues.sum(queue => card.vectors_for(queue.packet_rate))
+      and needed.rate == total_floor(card, queues)
+  }
+
+  claim if succeeds {
+    result.schedules.size == queues.size and result.supply == supply
+  }
+
+  // Rules 1, 2 and 10 of NOTES.md: what the queues hold and what's left add up to the supply.
+  claim if succeeds {
+    result.schedules.sum(schedule => schedule.share.vectors) + result.left.vectors == supply.vectors
+      and total_rate(result.schedules) + result.left.rate == supply.rate
+  }
+
+  // Rules 3, 7 and 11.
+  claim if succeeds {
+    every at, queue in queues {
+      is_settled(card, queue, result.schedules[at], result.left.rate)
+        and card.keeps_up(queue.packet_rate, result.schedules[at].share.vectors)
+    }
+  }
+
+  claim if succeeds {
+    result.unstretched_rate == stretch.total_at(card, queues, 100)
+  }
+
   minimum = Minimum {
     vectors: queues.sum(queue => card.vectors_for(queue.packet_rate)),
     rate: queues.sum(queue => floor_rate(card, queue)),
@@ -65,12 +132,17 @@ pub fn plan(card: Card, queues: [Queue], supply: Share) -> Plan {
 
   if minimum.vectors > supply.vectors or minimum.rate > supply.rate { fail minimum }
 
-  // `spare` is what's left while each queue that has yet to have its turn is held at its floor.
   turns = ranking.turns(queues)
+  ranked = turns.map(at => queues[at])
+
+  // `spare` is what's left while each queue that has yet to have its turn is held at its floor.
   var by_turn = List<Schedule>(), stretches = List<Stretch>(), spare = supply.rate - minimum.rate
   while by_turn.size < turns.size {
-    end = ranking.end_of_priority(queues, turns, by_turn.size)
-    peers = turns[by_turn.size..end].map(at => queues[at])
+    invariant by_turn.size <= turns.size and 0 <= spare <= supply.rate
+    invariant total_rate(by_turn) + spare + total_floor(card, ranked[by_turn.size..]) == supply.rate
+    invariant every turn, schedule in by_turn { is_settled(card, ranked[turn], schedule, spare) }
+
+    peers = ranked[by_turn.size..ranking.end_of_priority(queues, turns, by_turn.size)]
     room = spare + peers.sum(queue => floor_rate(card, queue))
     percent = stretch.least_that_fits(card, peers, room)
     if percent > 100 {
@@ -82,11 +154,60 @@ pub fn plan(card: Card, queues: [Queue], supply: Share) -> Plan {
     by_turn.append(schedules)
   }
 
+  in_list_order = ranking.in_list_order(by_turn, turns)
+  prove every at in turns { is_settled(card, queues[at], in_list_order[at], spare) }
+  prove every at, queue in queues { is_settled(card, queue, in_list_order[at], spare) } by {
+    prove turns.has(at)
+  }
+
+  prove every at, queue in queues {
+    in_list_order[at].share.vectors == card.vectors_for(queue.packet_rate)
+  }
+
   Plan {
-    schedules: ranking.in_list_order(by_turn, turns),
+    schedules: in_list_order,
     supply,
     left: Share { vectors: supply.vectors - minimum.vectors, rate: spare },
     stretches,
     unstretched_rate: stretch.total_rate_at(card, queues, 100),
+  }
+}
+
+// The card accepts the setting, any number of vectors will do if they keep up, and the share covers
+// their interrupts.
+spec fn is_workable(card: Card, queue: Queue, schedule: Schedule) -> Bool {
+  Schedule { setting, share, .. } = schedule
+  if not card.accepts(setting) or not card.keeps_up(queue.packet_rate, share.vectors) {
+    return false
+  }
+
+  Load { packet_rate: queue.packet_rate, vectors: share.vectors }.worst_rate(setting) <= share.rate
+}
+
+proof fn more_vectors_are_louder(load: Load, vectors: Amount, setting: Setting) {
+  require vectors >= load.vectors
+
+  claim load.worst_rate(setting) <= Load { ..load, vectors }.worst_rate(setting)
+}
+
+// Rule 10: if there's any way to set every queue within both budgets, there's a plan.
+pub proof fn no_plan_is_missed(card: Card, queues: [Queue], supply: Share, others: [Schedule]) {
+  require others.size == queues.size
+  require every at, queue in queues { is_workable(card, queue, others[at]) }
+  require others.sum(other => other.share.vectors) <= supply.vectors
+  require total_rate(others) <= supply.rate
+
+  claim plan(card, queues, supply).schedules.size == queues.size
+
+  prove every at, queue in queues {
+    card.vectors_for(queue.packet_rate) <= others[at].share.vectors
+  }
+
+  prove every at, queue in queues { floor_rate(card, queue) <= others[at].share.rate } by {
+    more_vectors_are_louder(
+      card.load(queue.packet_rate),
+      others[at].share.vectors,
+      others[at].setting,
+    )
   }
 }

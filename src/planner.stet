@@ -43,7 +43,7 @@ type Attempt = granted(Schedule) | refused(need: Share) | no_setting
 
 // The card accepts the setting, and the latency and the share are what that setting gives this
 // queue.
-spec fn is_accurate(card: Card, queue: Queue, schedule: Schedule) -> Bool {
+pub spec fn is_accurate(card: Card, queue: Queue, schedule: Schedule) -> Bool {
   load = card.load(queue.packet_rate)
   card.accepts(schedule.setting)
     and schedule.latency_us == card.worst_latency_us(schedule.setting)
@@ -51,13 +51,13 @@ spec fn is_accurate(card: Card, queue: Queue, schedule: Schedule) -> Bool {
     and schedule.share.rate == load.worst_rate(schedule.setting)
 }
 
-spec fn meets_target(card: Card, queue: Queue, setting: Setting) -> Bool {
+pub spec fn meets_target(card: Card, queue: Queue, setting: Setting) -> Bool {
   card.accepts(setting) and card.worst_latency_us(setting) <= queue.target_us
 }
 
 // The schedule meets the queue's target. No setting that does costs less, and none that costs as
 // little is faster.
-spec fn is_cheapest(card: Card, queue: Queue, schedule: Schedule) -> Bool {
+pub spec fn is_cheapest(card: Card, queue: Queue, schedule: Schedule) -> Bool {
   load = card.load(queue.packet_rate)
   is_accurate(card, queue, schedule)
     and schedule.latency_us <= queue.target_us

@@ -10,6 +10,15 @@ proof fn longer_is_quieter(load: Load, batch: Batch, shorter: Amount, longer: Am
     <= load.worst_rate(Setting { holdoff_us: shorter, batch })
 }
 
+// Nor does a larger batch, so the card's slowest setting is also its quietest.
+pub proof fn slowest_is_quietest(card: Card, load: Load, setting: Setting) {
+  require card.accepts(setting)
+
+  claim load.worst_rate(card.slowest_setting()) <= load.worst_rate(setting)
+
+  longer_is_quieter(load, setting.batch, setting.holdoff_us, card.max_holdoff_us)
+}
+
 spec fn is_within(card: Card, load: Load, setting: Setting, max_rate: Int) -> Bool {
   card.accepts(setting) and load.worst_rate(setting) <= max_rate
 }
@@ -99,7 +108,7 @@ pub fn fastest_within(card: Card, load: Load, max_rate: Amount) -> Setting? {
   best
 }
 
-spec fn meets(card: Card, setting: Setting, target_us: Int) -> Bool {
+pub spec fn meets(card: Card, setting: Setting, target_us: Int) -> Bool {
   card.accepts(setting) and card.worst_latency_us(setting) <= target_us
 }
 

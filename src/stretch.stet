@@ -1,6 +1,6 @@
 // Loosens the targets of some queues by one percentage, until they fit an interrupt rate together.
 import parallel
-import ./card { Amount, Card }
+import ./card { Amount, Card, Setting }
 import ./planner { Queue, Schedule }
 import ./search
 
@@ -8,12 +8,29 @@ pub type Percent = Int where it >= 100
 
 // Returns the lowest interrupt rate of any of the queue's settings.
 pub fn floor_rate(card: Card, queue: Queue) -> Amount {
+  claim every setting: Setting {
+    if card.accepts(setting) { result <= card.load(queue.packet_rate).worst_rate(setting) }
+  } by {
+    search.slowest_is_quietest(card, card.load(queue.packet_rate), setting)
+  }
+
   card.load(queue.packet_rate).worst_rate(card.slowest_setting())
+}
+
+// The card accepts the setting, and its latency is within the queue's limit at this stretch.
+pub spec fn is_allowed(card: Card, queue: Queue, percent: Int, setting: Setting) -> Bool {
+  target_us = if queue.target_us == 0 and percent > 100 { 1 } else { queue.target_us }
+  search.meets(card, setting, max(target_us * percent / 100, card.lowest_latency_us()))
 }
 
 // Returns the latency that a queue is allowed at this stretch. Every setting meets the card's
 // highest latency, so the limit stops there, which keeps it within 64 bits.
 fn limit_us(card: Card, queue: Queue, percent: Percent) -> Size {
+  claim result >= card.lowest_latency_us()
+  claim every setting: Setting {
+    search.meets(card, setting, result) == is_allowed(card, queue, percent, setting)
+  }
+
   target_us = if percent > 100 { max(queue.target_us, 1) } else { queue.target_us }
   stretched_us = i128(target_us) * percent / 100
   if stretched_us >= card.highest_latency_us() { return card.highest_latency_us() }
@@ -22,6 +39,19 @@ fn limit_us(card: Card, queue: Queue, percent: Percent) -> Size {
 
 // Returns the schedule that a queue would choose if its limit were its target.
 pub fn schedule_at(card: Card, queue: Queue, percent: Percent) -> Schedule {
+  claim planner.is_accurate(card, queue, result)
+  claim is_allowed(card, queue, percent, result.setting)
+  claim result.share.rate == rate_at(card, queue, percent)
+
+  // No allowed setting costs less, and none that costs as little is faster.
+  claim every other: Setting {
+    if is_allowed(card, queue, percent, other) {
+      rate = card.load(queue.packet_rate).worst_rate(other)
+      result.share.rate < rate
+        or (result.share.rate == rate and result.latency_us <= card.worst_latency_us(other))
+    }
+  }
+
   load = card.load(queue.packet_rate)
   setting = search.plan_queue(card, load, limit_us(card, queue, percent))
     else panic("the card's fastest setting meets any limit")
@@ -29,27 +59,87 @@ pub fn schedule_at(card: Card, queue: Queue, percent: Percent) -> Schedule {
 }
 
 // Returns the rate of that schedule, in a fraction of the time that it takes to find it.
-fn rate_at(card: Card, queue: Queue, percent: Percent) -> Amount {
+pub fn rate_at(card: Card, queue: Queue, percent: Percent) -> Amount {
+  claim never panics
+  claim terminates
+
   load = card.load(queue.packet_rate)
   setting = search.quietest_meeting(card, load, limit_us(card, queue, percent))
     else panic("the card's fastest setting meets any limit")
   load.worst_rate(setting)
 }
 
-pub fn total_rate_at(card: Card, queues: [Queue], percent: Percent) -> Int {
-  parallel.map(queues, queue => Int(rate_at(card, queue, percent))).sum()
+// Stretching further never costs interrupts, which is what lets the search skip most percentages.
+proof fn further_is_quieter(card: Card, queue: Queue, less: Percent, more: Percent) {
+  require less <= more
+
+  claim rate_at(card, queue, more) <= rate_at(card, queue, less)
+
+  prove limit_us(card, queue, less) <= limit_us(card, queue, more)
 }
 
-// Finds, by bisection, the least stretch at which the queues fit `room` together. Their floors have
-// to fit it.
+proof fn total_never_rises(card: Card, queues: [Queue], less: Percent, more: Percent) {
+  require less <= more
+
+  claim total_at(card, queues, more) <= total_at(card, queues, less)
+
+  prove every queue in queues { rate_at(card, queue, more) <= rate_at(card, queue, less) } by {
+    further_is_quieter(card, queue, less, more)
+  }
+}
+
+// Once even a target of 1 us allows every setting, a queue is at its floor.
+proof fn reaches_floor(card: Card, queue: Queue, percent: Percent) {
+  require percent > 100 + 100 * card.highest_latency_us()
+
+  claim rate_at(card, queue, percent) <= floor_rate(card, queue)
+
+  prove search.meets(card, card.slowest_setting(), limit_us(card, queue, percent))
+}
+
+pub spec fn total_at(card: Card, queues: [Queue], percent: Percent) -> Int {
+  queues.sum(queue => rate_at(card, queue, percent))
+}
+
+fn rates_at(card: Card, queues: [Queue], percent: Percent) -> List<Int> {
+  parallel.map(queues, queue => Int(rate_at(card, queue, percent)))
+}
+
+pub fn total_rate_at(card: Card, queues: [Queue], percent: Percent) -> Int {
+  claim result == total_at(card, queues, percent)
+
+  rates_at(card, queues, percent).sum()
+}
+
+// Finds, by bisection, the least stretch at which the queues fit `room` together.
 pub fn least_that_fits(card: Card, queues: [Queue], room: Int) -> Percent {
+  proved require queues.sum(queue => floor_rate(card, queue)) <= room
+
+  claim terminates
+  claim total_at(card, queues, result) <= room
+  claim every less: Percent {
+    if less < result { total_at(card, queues, less) > room }
+  }
+
   if total_rate_at(card, queues, 100) <= room { return 100 }
 
-  // At `high`, even a target of 1 us allows every setting, so each queue is at its floor.
   var low: Percent = 101, high: Percent = 101 + 100 * card.highest_latency_us()
+  prove every queue in queues { rate_at(card, queue, high) <= floor_rate(card, queue) } by {
+    reaches_floor(card, queue, high)
+  }
+
   while low < high {
+    invariant low <= high and total_at(card, queues, high) <= room
+    invariant total_at(card, queues, low - 1) > room
+
     middle = (low + high) / 2
     if total_rate_at(card, queues, middle) <= room { high = middle } else { low = middle + 1 }
+  }
+
+  prove every less: Percent {
+    if less < high { total_at(card, queues, less) > room }
+  } by {
+    total_never_rises(card, queues, less, high - 1)
   }
 
   high
