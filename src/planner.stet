@@ -188,10 +188,9 @@ fn race_by_priority(card: Card, queues: [Queue], turns: [Int]) -> List<Attempt> 
   var attempts = List<Attempt>()
   while attempts.size < turns.size {
     invariant every turn in 0..attempts.size { try_to_reserve(turns[turn], _) returned _ }
-    invariant attempts.size == 0
-      or attempts.size >= turns.size
-      or queues[turns[attempts.size - 1]].priority != queues[turns[attempts.size]].priority
     invariant are_charged(attempts, turns)
+
+    // The prover can find this one, but only by its longer search.
     invariant every turn, attempt in attempts {
       is_attempt_at(wanted_schedule(card, queues[turns[turn]]), attempt)
     }

@@ -63,13 +63,8 @@ pub fn in_list_order<T: Plain>(by_turn: [T], turns: [Int]) -> List<T> {
   claim is_permutation(result, by_turn)
 
   var items = copy by_turn
-  for turn, at in turns {
-    invariant every earlier in 0..turn { identical(items[turns[earlier]], by_turn[earlier]) }
+  for turn, at in turns { items[at] = by_turn[turn] }
 
-    items[at] = by_turn[turn]
-  }
-
-  proof permutation_map(turns, range_list(0, turns.size), at => items[at])
   prove identical(turns.map(at => items[at]), by_turn)
   prove identical(range_list(0, turns.size).map(at => items[at]), items)
   items

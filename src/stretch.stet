@@ -70,37 +70,19 @@ pub fn rate_at(card: Card, queue: Queue, percent: Percent) -> Amount {
 }
 
 // Stretching further never costs interrupts, which is what lets the search skip most percentages.
-proof fn further_is_quieter(card: Card, queue: Queue, less: Percent, more: Percent) {
-  require less <= more
-
-  claim rate_at(card, queue, more) <= rate_at(card, queue, less)
-
-  prove limit_us(card, queue, less) <= limit_us(card, queue, more)
-}
-
 proof fn total_never_rises(card: Card, queues: [Queue], less: Percent, more: Percent) {
   require less <= more
 
   claim total_at(card, queues, more) <= total_at(card, queues, less)
 
-  prove every queue in queues { rate_at(card, queue, more) <= rate_at(card, queue, less) } by {
-    further_is_quieter(card, queue, less, more)
-  }
-}
-
-// Once even a target of 1 us allows every setting, a queue is at its floor.
-proof fn reaches_floor(card: Card, queue: Queue, percent: Percent) {
-  require percent > 100 + 100 * card.highest_latency_us()
-
-  claim rate_at(card, queue, percent) <= floor_rate(card, queue)
-
-  prove search.meets(card, card.slowest_setting(), limit_us(card, queue, percent))
+  prove every queue in queues { rate_at(card, queue, more) <= rate_at(card, queue, less) }
 }
 
 pub spec fn total_at(card: Card, queues: [Queue], percent: Percent) -> Int {
   queues.sum(queue => rate_at(card, queue, percent))
 }
 
+// This is kept apart from the sum, so that the search can be proved to end.
 fn rates_at(card: Card, queues: [Queue], percent: Percent) -> List<Int> {
   parallel.map(queues, queue => Int(rate_at(card, queue, percent)))
 }
@@ -124,13 +106,13 @@ pub fn least_that_fits(card: Card, queues: [Queue], room: Int) -> Percent {
   if total_rate_at(card, queues, 100) <= room { return 100 }
 
   var low: Percent = 101, high: Percent = 101 + 100 * card.highest_latency_us()
-  prove every queue in queues { rate_at(card, queue, high) <= floor_rate(card, queue) } by {
-    reaches_floor(card, queue, high)
-  }
+
+  // At `high`, even a target of 1 us allows every setting, so each queue is at its floor.
+  prove every queue in queues { rate_at(card, queue, high) <= floor_rate(card, queue) }
 
   while low < high {
-    invariant low <= high and total_at(card, queues, high) <= room
-    invariant total_at(card, queues, low - 1) > room
+    // `high` is far enough, and the percentage below `low` isn't.
+    invariant total_at(card, queues, high) <= room < total_at(card, queues, low - 1)
 
     middle = (low + high) / 2
     if total_rate_at(card, queues, middle) <= room { high = middle } else { low = middle + 1 }
