@@ -21,6 +21,14 @@ test "leftovers go to the earlier queue, and before a lower priority" {
   expect rates([busy, urgent, urgent], 4122 + 45_969 + stretched) == [4122, 45_969, stretched]
 }
 
+test "a stretch is reported from 101% up" {
+  relaxed = Queue { ..busy, target_us: 200, priority: 3 }
+  enough = rates([relaxed], 800_000)[0]
+  expect plan(sample_card, [relaxed], Share { vectors: 1, rate: enough }).stretches.is_empty()
+  expect plan(sample_card, [relaxed], Share { vectors: 1, rate: enough - 1 }).stretches
+    == [Stretch { priority: 3, percent: 101 }]
+}
+
 test "the minimum is exact, even beyond what a budget can be" {
   flood = Queue { ..busy, packet_rate: 4_294_967_295 }
   card = Card { ..sample_card, vector_packet_rate: 1 }
