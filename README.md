@@ -106,7 +106,9 @@ The proofs are about the card as src/card.stet models it. One counts the input's
 start at the list of queues that was read, and stop at the finished plan, before it's printed. They
 hold whichever queues win, in either order.
 
-**Proved of every finished plan:**
+**Proved of every finished plan without `--fallback`:**
+- A queue only tries to reserve once every queue of higher priority has. In the default order, it
+  also waits for the earlier queues of its own priority.
 - Each queue has one outcome. A planned queue has a setting in the card's range whose worst-case
   latency meets its own target, and the plan gives that setting's latency, vectors and rate.
 - A planned queue has the fewest vectors that keep up. With its packets spread evenly, none gets more
@@ -119,6 +121,18 @@ hold whichever queues win, in either order.
 - An unmet queue's `best` fits what the plan says is left, and no setting that fits is faster. The
   same goes for `best alone` and the plan's whole supply. Either is `none` only if no setting fits.
 
+**Proved with `--fallback`:**
+- Each queue has a setting in the card's range and the fewest vectors that keep up, and the plan gives
+  that setting's latency and rate.
+- The queues' vectors and rates, plus what's left, add up to the supply and the ceiling. So a plan
+  never exceeds either.
+- The list is refused just if its vectors or its floors don't fit, and the refusal has those two
+  totals. Then no other settings or numbers of vectors would fit either.
+- If a queue's latency is above its target, no setting meets that target with what the queue holds
+  plus what's left. Otherwise, no setting that meets it has a lower rate, and none at that rate is
+  faster.
+- The ceiling for no stretch is the sum of all queues' rates at 100%.
+
 **Proved of the parts:**
 - A list that's accepted gives as many queues as it has lines below the header that aren't blank.
 - The searches for a setting always end, and never overflow.
@@ -126,10 +140,14 @@ hold whichever queues win, in either order.
   rate is at most 2 a second above a mix that the timers and the packets allow.
 - A reservation records the queue's whole share if it fits what's left, and otherwise nothing. No
   other code records a share, and none is given back.
-- The loop behind the default order gives the queues their turns in the order that it's given.
+- At a stretch, a queue's setting is within its limit. No other that is has a lower rate, and none at
+  that rate is faster.
+- Given some queues and a room that their floors fit, the search for a stretch finds the least
+  percentage at which they fit it.
 
 **Checked on every call.** A proof can't follow the ledger that the cores share from one call to the
-next. So the program stops, and prints no plan, sooner than break one of these rules:
+next. So without `--fallback`, the program stops, and prints no plan, sooner than break one of these
+rules:
 - The ledger records no share that doesn't fit, and no second share for one queue. Given that, it's
   proved that what the queues hold and what's left add up to the supply and the ceiling.
 - The planned queues' vectors and rates, plus what's left, add up to the supply and the ceiling. So
@@ -144,11 +162,20 @@ next. So the program stops, and prints no plan, sooner than break one of these r
 - That without `--first-come` earlier queues win and every run gives the same plan, and how ties
   between settings are settled. On drawn cards and lists, in many simulated orders, whole plans are
   compared with a plain planner's, which tries every setting.
+- That with `--fallback` each priority gets the right room, its leftovers go in file order, and the
+  right stretches are reported. Drawn plans are compared with the plain planner's, which tries every
+  percentage too.
+- That changing a queue's target never changes the setting of a queue of higher priority. Drawn lists
+  are planned before and after such a change, with and without `--fallback`.
+- That 2,048 queues on the default card take under a second. A script times them with 1 to 2,048
+  priorities.
 - That the card's options and the two budgets reach the plan, that it's printed faithfully, and the
   exit code. The command's output is compared with the plain planner's too.
 - That packets can really arrive so as to reach the worst-case rate, which one example shows.
 - That queues are planned in parallel with `--first-come`. A release needs a simulated run in which
-  a later queue wins. In the default order no plan can show it, so it has only been timed by hand.
+  a later queue wins. In the default order and with `--fallback`, no plan can show it, so it has
+  only been timed by hand. With `--first-come` or `--fallback`, the cores share one priority's queues
+  at a time.
 - That a good list is accepted, and that each queue has its own line's cells. Drawn lists are read
   back in many layouts. Drawn stray quotes, and names that look blank or alike, are refused.
 - That the whole file is read, and every queue is printed. A script plans a list of 200,000 lines.
