@@ -1,7 +1,11 @@
 # Notes
 
 ## Open questions about the spec
-None.
+1. What should happen to a queue that asks for fewer vectors than its packets need, such as 1 for
+   2,400,000 packets a second on the default card? The ticket for the `vectors` column spreads it over
+   that many, which rule 7 forbids. For now it's spread over the fewest that keep up, here 3, and a
+   line on standard error says so. Refusing the list, or calling the queue unmet, would keep rule 7
+   too, but would withhold a plan that exists (rules 5 and 10).
 
 ## Rules that must always hold
 1. The plan never uses more vectors than my card has.
@@ -21,17 +25,23 @@ None.
 11. A queue is only late if no setting meets its target with what it holds plus what's left.
 12. Without `--first-come`, changing a queue's target never changes the setting of a queue of higher
     priority.
+13. A planned or late queue's row gives the true worst-case interrupt rate on the vectors that the row
+    shows, and the queue reserves exactly those vectors and that rate.
+14. A list with no `vectors` column, or with only empty cells in it, gets the answer that it got before
+    that column was read.
 
-Rules 4 to 6 concern runs without `--fallback`, since no queue is unmet with it.
+Rules 4 to 6 concern runs without `--fallback`, since no queue is unmet with it. In rules 5, 6, 10 and
+11, a queue is never on fewer vectors than it asks for.
 
 ## Other rules
 - Every number that's given is whole, from 0 to 4,294,967,295, as in the card's 32-bit registers. A
-  batch threshold is from 1 to 65,535, `--vector-packet-rate` is at least 1, and `--packet-ns` is at
-  most 1,000,000,000.
+  batch threshold is from 1 to 65,535, `--vector-packet-rate` and a `vectors` cell are at least 1, and
+  `--packet-ns` is at most 1,000,000,000.
 - A stretch, a stretched limit, the totals of a list that doesn't fit and the ceiling for no stretch
   may be larger than that. They're exact, even where no option could be set so high.
 - A packet rate is the most that a queue receives in the long run, in bursts of any shape.
-- Queues never share a vector, and a queue never takes more vectors than its packets need.
+- Queues never share a vector. A queue only takes more vectors than its packets need if it asks for
+  them, and then it reserves them all or none, even if it's idle.
 - The planner doesn't look for the largest set of queues that fits, so one busy queue can shut out
   many quiet ones. A queue after an unmet one is still planned if it fits, even if its priority is
   lower.
@@ -40,7 +50,7 @@ Rules 4 to 6 concern runs without `--fallback`, since no queue is unmet with it.
   kind of a space and how an accent is typed make no difference, and control characters all print as
   U+FFFD. Upper and lower case are different, and so are like letters of different alphabets.
 - Columns may come in any order. Other columns, blank lines, and plain spaces and tabs around a
-  cell are ignored. None of the four columns that are read may appear twice.
+  cell are ignored. None of the five columns that are read may appear twice.
 - A line ends with LF or CR LF. A CR by itself is part of a quoted cell, and is refused in any other.
 - One bad row refuses the whole file, and nothing is planned. A row of just commas is a bad row.
   A header with no rows is an empty plan.
