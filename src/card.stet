@@ -91,6 +91,7 @@ pub fn Card.highest_latency_us(self) -> Size {
 // The packets that a queue receives each second, and the vectors that they're spread over.
 pub data Load { packet_rate: Amount, vectors: Positive }
 
+// Spreads the packets over the fewest vectors that keep up.
 pub fn Card.load(self, packet_rate: Amount) -> Load {
   claim result.packet_rate == packet_rate and result.vectors == @vectors_for(packet_rate)
 

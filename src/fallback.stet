@@ -37,7 +37,7 @@ spec fn is_settled(card: Card, queue: Queue, schedule: Schedule, spare: Int) -> 
   if schedule.latency_us <= queue.target_us { return planner.is_cheapest(card, queue, schedule) }
   planner.is_accurate(card, queue, schedule) and every setting: Setting {
     if planner.meets_target(card, queue, setting) {
-      card.load(queue.packet_rate).worst_rate(setting) > schedule.share.rate + spare
+      queue.load(card).worst_rate(setting) > schedule.share.rate + spare
     }
   }
 }
@@ -95,11 +95,11 @@ fn share_out(card: Card, queues: [Queue], percent: Percent, room: Int) -> List<S
 // Fails with the Minimum if the supply doesn't cover it.
 pub fn plan(card: Card, queues: [Queue], supply: Share) -> Plan {
   claim fails
-    == (queues.sum(queue => card.vectors_for(queue.packet_rate)) > supply.vectors
+    == (queues.sum(queue => queue.load(card).vectors) > supply.vectors
       or total_floor(card, queues) > supply.rate)
 
   claim if fails Minimum(needed) {
-    needed.vectors == queues.sum(queue => card.vectors_for(queue.packet_rate))
+    needed.vectors == queues.sum(queue => queue.load(card).vectors)
       and needed.rate == total_floor(card, queues)
   }
 
@@ -126,7 +126,7 @@ pub fn plan(card: Card, queues: [Queue], supply: Share) -> Plan {
   }
 
   minimum = Minimum {
-    vectors: queues.sum(queue => card.vectors_for(queue.packet_rate)),
+    vectors: queues.sum(queue => queue.load(card).vectors),
     rate: queues.sum(queue => floor_rate(card, queue)),
   }
 
@@ -160,9 +160,7 @@ pub fn plan(card: Card, queues: [Queue], supply: Share) -> Plan {
     prove turns.has(at)
   }
 
-  prove every at, queue in queues {
-    in_list_order[at].share.vectors == card.vectors_for(queue.packet_rate)
-  }
+  prove every at, queue in queues { in_list_order[at].share.vectors == queue.load(card).vectors }
 
   Plan {
     schedules: in_list_order,
@@ -173,14 +171,15 @@ pub fn plan(card: Card, queues: [Queue], supply: Share) -> Plan {
   }
 }
 
-// The card accepts the setting, any number of vectors will do if they keep up, and the share covers
-// their interrupts.
+// The card accepts the setting, any number of vectors will do if they keep up and are no fewer than
+// the queue asks for, and the share covers their interrupts.
 spec fn is_workable(card: Card, queue: Queue, schedule: Schedule) -> Bool {
   Schedule { setting, share, .. } = schedule
   if not card.accepts(setting) or not card.keeps_up(queue.packet_rate, share.vectors) {
     return false
   }
 
+  if queue.asked_vectors is some(asked) and share.vectors < asked { return false }
   Load { packet_rate: queue.packet_rate, vectors: share.vectors }.worst_rate(setting) <= share.rate
 }
 
@@ -199,15 +198,9 @@ pub proof fn no_plan_is_missed(card: Card, queues: [Queue], supply: Share, other
 
   claim plan(card, queues, supply).schedules.size == queues.size
 
-  prove every at, queue in queues {
-    card.vectors_for(queue.packet_rate) <= others[at].share.vectors
-  }
+  prove every at, queue in queues { queue.load(card).vectors <= others[at].share.vectors }
 
   prove every at, queue in queues { floor_rate(card, queue) <= others[at].share.rate } by {
-    more_vectors_are_louder(
-      card.load(queue.packet_rate),
-      others[at].share.vectors,
-      others[at].setting,
-    )
+    more_vectors_are_louder(queue.load(card), others[at].share.vectors, others[at].setting)
   }
 }

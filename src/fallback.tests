@@ -38,6 +38,15 @@ test "the minimum is exact, even beyond what a budget can be" {
   }) fails Minimum { vectors: 8_589_934_590, rate: 8_589_934_590 }
 }
 
+test "the minimum is on the vectors that each queue asks for, or needs if that's more" {
+  spread = Queue { ..busy, asked_vectors: 4 }
+  crowded = Queue { ..busy, packet_rate: 1_500_000, asked_vectors: 1 }
+  expect plan(sample_card, [spread, crowded], Share { vectors: 5, rate: 800_000 }) fails Minimum {
+    vectors: 6,
+    rate: 14_962,
+  }
+}
+
 test "any plan is what trying every percentage and setting gives" (
   small: SmallCard,
   squeeze: Squeeze,

@@ -428,12 +428,16 @@ fn table_lines(heading: Text, rows: List<Text>) -> List<Text> {
   if rows.is_empty() { [] } else { [heading] + rows + [""] }
 }
 
-// The column of priorities is left out if they're all 0.
+// The column of priorities is left out if they're all 0, and that of vectors if it would be empty.
 fn list_of(queues: [Queue]) -> Text {
   has_priorities = queues.any(queue => queue.priority > 0)
-  var list = "name,packet_rate,target_us" + if has_priorities { ",priority\n" } else { "\n" }
+  has_vectors = queues.any(queue => queue.asked_vectors is not none)
+  var list = "name,packet_rate,target_us" + if has_vectors { ",vectors" } else { "" }
+  list.add(if has_priorities { ",priority\n" } else { "\n" })
   for queue in queues {
     list.add("{queue.name},{queue.packet_rate},{queue.target_us}")
+    if has_vectors { list.add(",") }
+    if queue.asked_vectors is some(asked) { list.add_int(asked) }
     list.add(if has_priorities { ",{queue.priority}\n" } else { "\n" })
   }
 

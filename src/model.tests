@@ -1,7 +1,7 @@
 // A slow planner that tries every setting, written from README.md and NOTES.md. It calls none of
 // the program's functions, so that a slip in one of them can't change both.
 import ./budget { Share }
-import ./card { Card, Setting }
+import ./card { Card, Positive, Setting }
 import ./fallback { Minimum, Stretch }
 import ./planner { Outcome, Plan, Queue, Reason, Schedule, Unmet }
 import ./samples { all_settings }
@@ -13,9 +13,21 @@ fn carried_by_one_vector(card: Card) -> Int {
   min(card.vector_packet_rate, 1_000_000_000 / card.packet_ns)
 }
 
-fn schedule_at(card: Card, packet_rate: Int, setting: Setting) -> Schedule {
+pub fn vectors_of(card: Card, queue: Queue) -> Int {
+  capacity = carried_by_one_vector(card)
+  if queue.asked_vectors is some(asked) and divide_up(queue.packet_rate, asked) <= capacity {
+    return asked
+  }
+
+  max(divide_up(queue.packet_rate, capacity), 1)
+}
+
+const idle = Queue { name: "idle", packet_rate: 0, target_us: 0 }
+
+fn schedule_at(card: Card, queue: Queue, setting: Setting) -> Schedule {
   Setting { holdoff_us, batch } = setting
-  vectors = max(divide_up(packet_rate, carried_by_one_vector(card)), 1)
+  packet_rate = Int(queue.packet_rate)
+  vectors = vectors_of(card, queue)
   latency_us = holdoff_us + card.interrupt_us + divide_up(batch * card.packet_ns, 1000)
   timer_rate = if holdoff_us == 0 {
     packet_rate
@@ -29,7 +41,7 @@ fn schedule_at(card: Card, packet_rate: Int, setting: Setting) -> Schedule {
 
 // Smaller batches come first, and then shorter holdoffs, which is how ties are settled.
 fn all_schedules(card: Card, queue: Queue) -> List<Schedule> {
-  all_settings(card).map(setting => schedule_at(card, queue.packet_rate, setting))
+  all_settings(card).map(setting => schedule_at(card, queue, setting))
 }
 
 // Returns the schedule that meets the queue's target with the fewest interrupts.
@@ -161,7 +173,8 @@ fn total_rate(given: Map<Int, Schedule>) -> Int {
 
 type Slack = Int where -1 <= it <= 1
 type Level = Int where 0 <= it <= 2
-data Rival { packets: u8, spare_us: u8, has_room: Bool, level: Level }
+type Asked = Int where 1 <= it <= 12
+data Rival { packets: u8, spare_us: u8, has_room: Bool, level: Level, asked: Asked? }
 type Rivals = List<Rival> where it.size <= 6
 
 // Generates queues that compete. Most can meet their targets, and each budget is within one of what
@@ -169,12 +182,13 @@ type Rivals = List<Rival> where it.size <= 6
 pub data Contest { rivals: Rivals, spare_vectors: Slack, spare_rate: Slack }
 
 pub fn Contest.queues(self, card: Card) -> List<Queue> {
-  quickest = schedule_at(card, 0, Setting { holdoff_us: card.min_holdoff_us, batch: 1 })
+  quickest = schedule_at(card, idle, Setting { holdoff_us: card.min_holdoff_us, batch: 1 })
   List.filled_by(@rivals.size, at => Queue {
     name: "rx{at}",
     packet_rate: Int(@rivals[at].packets) * 10_000,
     target_us: max(quickest.latency_us + Int(@rivals[at].spare_us) % 40 - 1, 0),
     priority: @rivals[at].level * 1000,
+    asked_vectors: @rivals[at].asked.map(count => Positive(count)),
   })
 }
 
@@ -191,7 +205,7 @@ pub fn Contest.supply(self, card: Card) -> Share {
 }
 
 type Grant = floor | stretched | unstretched
-data Claimant { packets: u8, target: u8, level: Level, grant: Grant }
+data Claimant { packets: u8, target: u8, level: Level, grant: Grant, asked: Asked? }
 type Claimants = List<Claimant> where it.size <= 6
 
 // Generates queues for --fallback. Some targets are 0 or can't be met, and the ceiling is within
@@ -199,12 +213,14 @@ type Claimants = List<Claimant> where it.size <= 6
 pub data Squeeze { claimants: Claimants, stretch: u8, spare_vectors: u8, spare_rate: Slack }
 
 pub fn Squeeze.queues(self, card: Card) -> List<Queue> {
-  slowest = schedule_at(card, 0, Setting { holdoff_us: card.max_holdoff_us, batch: card.max_batch })
+  slowest =
+    schedule_at(card, idle, Setting { holdoff_us: card.max_holdoff_us, batch: card.max_batch })
   List.filled_by(@claimants.size, at => Queue {
     name: "rx{at}",
     packet_rate: Int(@claimants[at].packets) * 10_000,
     target_us: Int(@claimants[at].target) % (slowest.latency_us + 2),
     priority: @claimants[at].level * 1000,
+    asked_vectors: @claimants[at].asked.map(count => Positive(count)),
   })
 }
 

@@ -1,11 +1,25 @@
 // Plans all the queues at once, on every core, against the shared budget.
 import cores
 import ./budget { Budget, Share, Shortage }
-import ./card { Amount, Card, Load, Setting }
+import ./card { Amount, Card, Load, Positive, Setting }
 import ./ranking
 import ./search
 
-pub data Queue { name: Text, packet_rate: Amount, target_us: Amount, priority: Amount = 0 }
+pub data Queue {
+  name: Text,
+  packet_rate: Amount,
+  target_us: Amount,
+  priority: Amount = 0,
+  asked_vectors: Positive? = none,  // With none, the choice is the planner's.
+}
+
+// Spreads the queue over the vectors that it asks for, but never over too few to keep up (rule 7 of
+// NOTES.md).
+pub fn Queue.load(self, card: Card) -> Load {
+  least = card.load(@packet_rate)
+  asked = @asked_vectors else return least
+  Load { ..least, vectors: max(asked, least.vectors) }
+}
 
 // A setting, with its worst-case latency and what it costs.
 pub data Schedule { setting: Setting, latency_us: Size, share: Share }
@@ -44,7 +58,7 @@ type Attempt = granted(Schedule) | refused(need: Share) | no_setting
 // The card accepts the setting, and the latency and the share are what that setting gives this
 // queue.
 pub spec fn is_accurate(card: Card, queue: Queue, schedule: Schedule) -> Bool {
-  load = card.load(queue.packet_rate)
+  load = queue.load(card)
   card.accepts(schedule.setting)
     and schedule.latency_us == card.worst_latency_us(schedule.setting)
     and schedule.share.vectors == load.vectors
@@ -58,7 +72,7 @@ pub spec fn meets_target(card: Card, queue: Queue, setting: Setting) -> Bool {
 // The schedule meets the queue's target. No setting that does costs less, and none that costs as
 // little is faster.
 pub spec fn is_cheapest(card: Card, queue: Queue, schedule: Schedule) -> Bool {
-  load = card.load(queue.packet_rate)
+  load = queue.load(card)
   is_accurate(card, queue, schedule)
     and schedule.latency_us <= queue.target_us
     and every other: Setting {
@@ -71,7 +85,7 @@ pub spec fn is_cheapest(card: Card, queue: Queue, schedule: Schedule) -> Bool {
 }
 
 spec fn fits(card: Card, queue: Queue, setting: Setting, room: Share) -> Bool {
-  load = card.load(queue.packet_rate)
+  load = queue.load(card)
   card.accepts(setting) and load.vectors <= room.vectors and load.worst_rate(setting) <= room.rate
 }
 
@@ -112,7 +126,7 @@ pub fn wanted_schedule(card: Card, queue: Queue) -> Schedule? {
     every setting: Setting { not meets_target(card, queue, setting) }
   }
 
-  load = card.load(queue.packet_rate)
+  load = queue.load(card)
   schedule(card, load, try search.plan_queue(card, load, queue.target_us))
 }
 
@@ -120,7 +134,7 @@ pub fn wanted_schedule(card: Card, queue: Queue) -> Schedule? {
 fn best_schedule(card: Card, queue: Queue, room: Share) -> Schedule? {
   claim is_fastest(card, queue, room, result)
 
-  load = card.load(queue.packet_rate)
+  load = queue.load(card)
   if load.vectors > room.vectors { return none }
   schedule(card, load, try search.fastest_within(card, load, room.rate))
 }

@@ -46,6 +46,33 @@ test "a queue's reason names a budget that only ran short after it was refused" 
     and unmet.reason == :short(:both, Share { vectors: 1, rate: 45_969 })
 }
 
+test "a queue is spread over the vectors that it asks for, and each has its own timer" {
+  share = Share { vectors: 4, rate: 129_731 }
+  setting = Setting { holdoff_us: 37, batch: 32 }
+  expect plan_with(share, [Queue { ..busy, asked_vectors: 4 }]) == Plan {
+    outcomes: [:planned(Schedule { setting, latency_us: 50, share })],
+    supply: share,
+    left: Share { vectors: 0, rate: 0 },
+  }
+}
+
+test "a queue that asks for more vectors than are left isn't cut down, even if it's idle" {
+  queue = Queue { ..busy, packet_rate: each(0, 800_000), asked_vectors: 4 }
+  plan = plan_with(Share { vectors: 3, rate: 800_000 }, [queue])
+  expect plan.outcomes[0] is :unmet(Unmet { reason: :short(:vectors, need), best, best_alone })
+    and need.vectors == 4
+    and best is none
+    and best_alone is none
+  expect plan.left == plan.supply
+}
+
+test "a queue that asks for too few vectors to keep up is planned as if it hadn't asked" {
+  storage = Queue { name: "storage", packet_rate: 2_000_001, target_us: 200 }
+  supply = Share { vectors: each(2, 3), rate: 800_000 }
+  expect plan_with(supply, [Queue { ..storage, asked_vectors: each(1, 2) }])
+    == plan_with(supply, [storage])
+}
+
 test "in listed order, earlier queues win, and a later one still gets what fits" {
   quiet = Queue { name: "quiet", packet_rate: 100, target_us: 50 }
   with Budget = Ledger.new(Share { vectors: 2, rate: 50_000 }) {
@@ -90,7 +117,7 @@ fn is_within_budget(supply: Share) -> Bool {
 
 // Finds the lowest latency that fits in `room` by trying every setting.
 fn lowest_latency(card: Card, queue: Queue, room: Share) -> Size? {
-  load = card.load(queue.packet_rate)
+  load = Load { packet_rate: queue.packet_rate, vectors: model.vectors_of(card, queue) }
   all_settings(card)
     .filter(setting => load.vectors <= room.vectors and load.worst_rate(setting) <= room.rate)
     .map(setting => card.worst_latency_us(setting))
@@ -109,7 +136,7 @@ fn check_reason(card: Card, queue: Queue, reason: Reason, left: Share) {
 }
 
 fn check_outcome(card: Card, queue: Queue, outcome: Outcome, held: Share?, plan: Plan) {
-  load = card.load(queue.packet_rate)
+  load = Load { packet_rate: queue.packet_rate, vectors: model.vectors_of(card, queue) }
   match outcome {
     :planned(Schedule { setting, latency_us, share }) => {
       expect all_settings(card).has(setting)

@@ -1,15 +1,22 @@
 // Reads the list of queues, which is CSV with a header row.
 import csv
-import ./card { Amount }
+import ./card { Amount, Positive }
 import ./names { appearance }
 import ./planner { Queue }
 
 const required_columns = ["name", "packet_rate", "target_us"]
-const columns = ["name", "packet_rate", "target_us", "priority"]
+const columns = ["name", "packet_rate", "target_us", "priority", "vectors"]
 
 type Name = Text where not it.is_blank() and not appearance(it).is_empty(), "can't be blank"
 
-data Row { name: Name, packet_rate: Amount, target_us: Amount, priority: Amount? }
+data Row {
+  name: Name,
+  packet_rate: Amount,
+  target_us: Amount,
+  priority: Amount?,
+  vectors: Positive?,
+}
+
 Row is csv.Csv
 
 pub type Problem =
@@ -91,7 +98,11 @@ pub fn parse(contents: [u8]) -> List<Queue> {
     }
 
     if step is not :row { panic("a line that isn't blank is a row, or is refused") }
-    row = reader.decode<Row>(csv.RecordOptions { trim_cells: true, allow_missing: ["priority"] })
+    row = reader.decode<Row>(csv.RecordOptions {
+      trim_cells: true,
+      allow_missing: ["priority", "vectors"],
+    })
+
     if not appearances.add(appearance(row.name)) {
       fail Problem.repeated_name(reader.line, row.name)
     }
@@ -101,6 +112,7 @@ pub fn parse(contents: [u8]) -> List<Queue> {
       packet_rate: row.packet_rate,
       target_us: row.target_us,
       priority: row.priority else 0,
+      asked_vectors: row.vectors,
     })
   }
 

@@ -53,6 +53,25 @@ test "a priority is refused as any other number is" {
     == "the header row has more than one column named priority"
 }
 
+test "a queue asks for no vectors if its cell is empty, or there's no such column" {
+  rows = "1,a,1,2\n,b,1,2\n \t,c,1,2\n\"\",d,1,2\n\" \",e,1,2\n 4294967295 ,f,1,2\n"
+  expect parse(" vectors ,{header}{rows}").map(queue => queue.asked_vectors)
+    == [1, none, none, none, none, 4_294_967_295]
+  expect parse("{header}a,1,2\n")[0].asked_vectors is none
+}
+
+test "a number of vectors is whole and at least 1, and has one column" {
+  start = "name,packet_rate,target_us,vectors\na,1,2,3\nb,1,2"
+  expect complaint("{start},{each("auto", "1.5")}\n")
+    == "vectors: must be a whole number, on line 3"
+  expect complaint("{start},{each("0", "-1", "4294967296")}\n")
+    == "vectors: must be from 1 to 4,294,967,295, on line 3"
+  expect complaint("{start}\n")
+    == "a row has a different number of cells than the header, on line 3"
+  expect complaint("vectors, vectors,{header}")
+    == "the header row has more than one column named vectors"
+}
+
 test "a cell of the header can't span lines" {
   expect complaint("\n\"a\nnote\",\"name\n\",packet_rate,target_us\n\n,a,1,x\n")
     == "a quote isn't closed, on line 2"
@@ -102,6 +121,22 @@ test "any list's priorities are read back, however it's laid out" (
   }
 
   expect parse(contents).map(queue => queue.priority) == priorities.map(priority => priority else 0)
+}
+
+test "any list's vectors are read back, however it's laid out" (
+  counts: List<Positive?>,
+  turn: Turn,
+  spelling: Spelling,
+) {
+  var contents = line_of(["name", "packet_rate", "target_us", "vectors"], turn, spelling)
+  var queues = List<Queue>()
+  for at, asked_vectors in counts {
+    cell = if asked_vectors is some(number) { "{number}" } else { "" }
+    contents.add(line_of(["rx{at}", "1", "2", cell], turn, spelling))
+    queues.push(Queue { name: "rx{at}", packet_rate: 1, target_us: 2, asked_vectors })
+  }
+
+  expect parse(contents) == queues
 }
 
 test "a byte-order mark is skipped" { expect parse("\u{feff}{header}a,1,2\n")[0].name == "a" }

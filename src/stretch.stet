@@ -9,12 +9,12 @@ pub type Percent = Int where it >= 100
 // Returns the lowest interrupt rate of any of the queue's settings.
 pub fn floor_rate(card: Card, queue: Queue) -> Amount {
   claim every setting: Setting {
-    if card.accepts(setting) { result <= card.load(queue.packet_rate).worst_rate(setting) }
+    if card.accepts(setting) { result <= queue.load(card).worst_rate(setting) }
   } by {
-    search.slowest_is_quietest(card, card.load(queue.packet_rate), setting)
+    search.slowest_is_quietest(card, queue.load(card), setting)
   }
 
-  card.load(queue.packet_rate).worst_rate(card.slowest_setting())
+  queue.load(card).worst_rate(card.slowest_setting())
 }
 
 // The card accepts the setting, and its latency is within the queue's limit at this stretch.
@@ -46,13 +46,13 @@ pub fn schedule_at(card: Card, queue: Queue, percent: Percent) -> Schedule {
   // No allowed setting costs less, and none that costs as little is faster.
   claim every other: Setting {
     if is_allowed(card, queue, percent, other) {
-      rate = card.load(queue.packet_rate).worst_rate(other)
+      rate = queue.load(card).worst_rate(other)
       result.share.rate < rate
         or (result.share.rate == rate and result.latency_us <= card.worst_latency_us(other))
     }
   }
 
-  load = card.load(queue.packet_rate)
+  load = queue.load(card)
   setting = search.plan_queue(card, load, limit_us(card, queue, percent))
     else panic("the card's fastest setting meets any limit")
   planner.schedule(card, load, setting)
@@ -63,7 +63,7 @@ pub fn rate_at(card: Card, queue: Queue, percent: Percent) -> Amount {
   claim never panics
   claim terminates
 
-  load = card.load(queue.packet_rate)
+  load = queue.load(card)
   setting = search.quietest_meeting(card, load, limit_us(card, queue, percent))
     else panic("the card's fastest setting meets any limit")
   load.worst_rate(setting)
