@@ -22,6 +22,10 @@ const exit_no_plan = 4
 // is CSV with the columns name, packet_rate (packets a second) and target_us. It may also have a
 // priority column, where an empty cell means 0. Higher priorities reserve first.
 //
+// A vectors column says how many vectors a queue is spread over, from 1 to 4,294,967,295. The queue
+// reserves them all, even if it's idle, and is never cut down to fit. If its cell is empty, or is
+// too few to keep up with its packets, it's spread over the fewest that do.
+//
 // With --fallback, each queue is first allowed its vectors and its lowest interrupt rate, and if
 // those don't all fit, the exit code is 4. Then each priority's targets, highest first, are
 // stretched by the least percentage that fits. Queues that miss their own targets are listed as

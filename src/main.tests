@@ -364,6 +364,144 @@ test "--help explains priorities and --fallback" with scenarios {
   })
 }
 
+test "a queue reserves the vectors that it asks for, even if it's idle" with scenarios {
+  input = """
+    name,packet_rate,target_us,vectors
+    web,800000,50,4
+    storage,2400000,200,
+    backup,300000,1000,1
+    idle,0,500,2
+
+    """
+  stdout = """
+    Planned    target   latency  holdoff  batch  vectors  interrupts/s
+    web         50 us     50 us    37 us     32        4       129,731
+    storage    200 us    200 us   135 us    240        3        32,131
+    backup   1,000 us  1,000 us   931 us    256        1         2,243
+    idle       500 us      8 us     2 us      1        2             0
+
+    Queues: 4 planned, 0 unmet
+    Vectors: 10 of 10 reserved, 0 left
+    Interrupts/s: 164,105 of 200,000 reserved, 35,895 left
+
+    """
+  with_tool(() => {
+    expect run_command("--vectors 10 --ceiling 200000", input: input) == CommandResult { stdout }
+  })
+}
+
+test "a queue that asks for more vectors than are left is unmet" with scenarios {
+  input = """
+    name,packet_rate,target_us,vectors
+    web,800000,50,4
+    storage,2400000,200,6
+    backup,300000,1000,
+    bulk,900000,400,4294967295
+
+    """
+  stdout = """
+    Planned    target   latency  holdoff  batch  vectors  interrupts/s
+    web         50 us     50 us    37 us     32        4       129,731
+    backup   1,000 us  1,000 us   931 us    256        1         2,243
+
+    Unmet    target  best  best alone  why
+    storage  200 us  none       57 us  needs 6 vectors
+    bulk     400 us  none        none  needs 4,294,967,295 vectors and 900,000 interrupts/s
+
+    Queues: 2 planned, 2 unmet
+    Vectors: 5 of 8 reserved, 3 left
+    Interrupts/s: 131,974 of 200,000 reserved, 68,026 left
+
+    """
+  with_tool(() => {
+    expect run_command("--vectors 8 --ceiling 200000", input: input)
+      == CommandResult { exit_code: 1, stdout }
+  })
+}
+
+test "an unmet queue's best latencies and its need are on its own vectors" with scenarios {
+  input = """
+    vectors,name,priority,packet_rate,target_us
+    4,web,,800000,50
+     2 ,trading,2,500000,20
+    ,backup,,300000,1000
+
+    """
+  stdout = """
+    Planned    target   latency  holdoff  batch  vectors  interrupts/s
+    trading     20 us     20 us    12 us     12        2       194,445
+    backup   1,000 us  1,000 us   931 us    256        1         2,243
+
+    Unmet  target   best  best alone  why
+    web     50 us  62 us       24 us  needs 129,731 interrupts/s
+
+    Queues: 2 planned, 1 unmet
+    Vectors: 3 of 16 reserved, 13 left
+    Interrupts/s: 196,688 of 300,000 reserved, 103,312 left
+
+    """
+  with_tool(() => {
+    expect run_command("--vectors 16 --ceiling 300000", input: input)
+      == CommandResult { exit_code: 1, stdout }
+  })
+}
+
+const spread_queues = """
+  name,packet_rate,target_us,vectors
+  web,800000,50,4
+  storage,2400000,200,8
+  control,100,500,
+
+  """
+
+test "with --fallback, queues are stretched on their own vectors" with scenarios {
+  stdout = """
+    Planned  target  latency  holdoff  batch  vectors  interrupts/s
+    control  500 us     8 us     2 us      1        1           100
+
+    Late     target  latency  holdoff  batch  vectors  interrupts/s
+    web       50 us    65 us    49 us     44        4        97,960
+    storage  200 us   260 us   201 us    216        8        50,728
+
+    Queues: 1 planned, 2 late
+    Vectors: 13 of 13 reserved, 0 left
+    Interrupts/s: 148,788 of 150,000 reserved, 1,212 left
+    Priority 0: stretched to 130%
+    Ceiling for no stretch: 196,094
+
+    """
+  with_tool(() => {
+    expect run_command("--vectors 13 --ceiling 150000 --fallback", input: spread_queues)
+      == CommandResult { exit_code: 1, stdout }
+  })
+}
+
+test "with --fallback, there's no plan if the vectors that are asked for don't fit" with scenarios {
+  with_tool(() => {
+    expect run_command("--vectors 12 --ceiling 150000 --fallback", input: spread_queues)
+      == CommandResult {
+        exit_code: 4,
+        stderr: "moderate: the list needs at least 13 vectors and 24,554 interrupts/s\n",
+      }
+  })
+}
+
+test "a column of empty vectors cells changes nothing" with scenarios {
+  with_column =
+    example_queues.utf8_lossy().replace("\n", ",\n").replace("target_us,", "target_us,vectors")
+  arguments = "--vectors 8 --ceiling 200000" + each("", " --first-come", " --fallback")
+  with_tool(() => {
+    expect run_command(arguments, input: with_column)
+      == run_command(arguments, input: example_queues)
+  })
+}
+
+test "--help explains the vectors column" with scenarios {
+  with_tool(() => {
+    expect run_command("--help").stdout.contains("A vectors column")
+  })
+}
+
 fn options_for(card: Card, supply: Share) -> Text {
   "--vectors {supply.vectors} --ceiling {supply.rate} --min-holdoff-us {card.min_holdoff_us}"
     + " --max-holdoff-us {card.max_holdoff_us} --max-batch {card.max_batch}"
@@ -546,6 +684,16 @@ test "bad options and bad input are refused with 2" with scenarios {
       "--vectors 8 --ceiling 200000",
       "priority: must be a whole number, on line 3\n",
       "name,packet_rate,target_us,priority\nweb,800000,50,1\nbackup,300000,1000,low\n",
+    )
+    expect_refusal(
+      "--vectors 8 --ceiling 200000",
+      "vectors: must be a whole number, on line 3\n",
+      "name,packet_rate,target_us,vectors\nweb,800000,50,2\nbackup,300000,1000,auto\n",
+    )
+    expect_refusal(
+      "--vectors 8 --ceiling 200000",
+      "more than one column named vectors\n",
+      "name,vectors,packet_rate,target_us,vectors\nweb,2,800000,50,2\n",
     )
   })
 }
