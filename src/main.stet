@@ -23,8 +23,9 @@ const exit_no_plan = 4
 // priority column, where an empty cell means 0. Higher priorities reserve first.
 //
 // A vectors column says how many vectors a queue is spread over, from 1 to 4,294,967,295. The queue
-// reserves them all, even if it's idle, and is never cut down to fit. If its cell is empty, or is
-// too few to keep up with its packets, it's spread over the fewest that do.
+// reserves them all, even if it's idle, and is never cut down to fit. If its cell is empty, it's
+// spread over the fewest that keep up with its packets. So is a queue that asks for fewer than
+// that, with a warning.
 //
 // With --fallback, each queue is first allowed its vectors and its lowest interrupt rate, and if
 // those don't all fit, the exit code is 4. Then each priority's targets, highest first, are
@@ -70,6 +71,13 @@ fn report_error(exit_code: u8, message: Str) -> u8 {
   io.report(exit_code, "moderate: {system.unquoted_line(message)}")
 }
 
+fn warn_of_too_few_vectors(card: Card, queues: [Queue]) {
+  for queue in queues {
+    warning = report.vectors_warning(card, queue) else continue
+    Log.line("moderate: {system.unquoted_line(warning)}")
+  }
+}
+
 fn print_plan(text: Str, is_all_planned: Bool) -> u8 {
   io.with_stdout(add => add(text)) catch e {
     return report_error(exit_output_lost, "the output is incomplete: {e}")
@@ -89,6 +97,7 @@ fn run_fallback(card: Card, queues: [Queue], supply: Share) -> u8 {
 fn main() -> u8 {
   options = cli.read<Options>("moderate") catch e { return cli.report(e) }
   queues = read_queues(options.file) catch e { return report_error(exit_bad_input, "{e}") }
+  warn_of_too_few_vectors(options.card(), queues)
 
   supply = Share { vectors: options.vectors, rate: options.ceiling }
   if options.fallback { return run_fallback(options.card(), queues, supply) }

@@ -486,6 +486,29 @@ test "with --fallback, there's no plan if the vectors that are asked for don't f
   })
 }
 
+test "a queue that asks for too few vectors gets enough, with a warning" with scenarios {
+  input = "name,packet_rate,target_us,vectors\nstorage,2400000,200,1\nexact,2400000,200,3\n"
+  stdout = """
+    Planned  target  latency  holdoff  batch  vectors  interrupts/s
+    storage  200 us   200 us   135 us    240        3        32,131
+    exact    200 us   200 us   135 us    240        3        32,131
+
+    Queues: 2 planned, 0 unmet
+    Vectors: 6 of 6 reserved, 0 left
+    Interrupts/s: 64,262 of 200,000 reserved, 135,738 left
+
+    """
+  stderr = "moderate: storage can't keep up on 1 vector, so its figures are for 3\n"
+  with_tool(() => {
+    expect run_command("--vectors 6 --ceiling 200000" + each("", " --first-come"), input: input)
+      == CommandResult { stdout, stderr }
+    expect run_command("--vectors 5 --ceiling 200000 --fallback", input: input) == CommandResult {
+      exit_code: 4,
+      stderr: stderr + "moderate: the list needs at least 6 vectors and 24,728 interrupts/s\n",
+    }
+  })
+}
+
 test "a column of empty vectors cells changes nothing" with scenarios {
   with_column =
     example_queues.utf8_lossy().replace("\n", ",\n").replace("target_us,", "target_us,vectors")
@@ -582,6 +605,21 @@ fn list_of(queues: [Queue]) -> Text {
   list
 }
 
+fn expected_warnings(card: Card, queues: [Queue]) -> Text {
+  var warnings = ""
+  for queue in queues {
+    vectors = model.vectors_of(card, queue)
+    if queue.asked_vectors is some(asked) and asked < vectors {
+      count = if asked == 1 { "1 vector" } else { "{asked} vectors" }
+      warnings.add(
+        "moderate: {queue.name} can't keep up on {count}, so its figures are for {vectors}\n"
+      )
+    }
+  }
+
+  warnings
+}
+
 test "in every run, any list prints what planning one queue at a time gives" (
   small: SmallCard,
   contest: Contest,
@@ -597,7 +635,7 @@ test "in every run, any list prints what planning one queue at a time gives" (
     expect plain_lines(result.stdout) == expected_lines(queues, plan)
     expect result.exit_code
       == if plan.outcomes.any(outcome => outcome is :unmet(_)) { 1 } else { 0 }
-    expect result.stderr == ""
+    expect result.stderr == expected_warnings(card, queues)
   })
 }
 
@@ -644,7 +682,8 @@ test "with --fallback, any list prints what the plain planner gives" (
     result = run_command(arguments, input: list_of(queues))
     if model.plan_with_fallback(card, supply, queues) is some(plan) {
       lines = expected_fallback_lines(queues, plan)
-      expect plain_lines(result.stdout) == lines and result.stderr == ""
+      expect plain_lines(result.stdout) == lines
+        and result.stderr == expected_warnings(card, queues)
       expect result.exit_code == if lines.has("Late {schedule_heading}") { 1 } else { 0 }
     } else {
       expect result.exit_code == 4 and result.stdout == ""

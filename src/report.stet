@@ -1,6 +1,7 @@
 // Lays a plan out for people to read.
 import unicode
 import ./budget { Share, Shortage }
+import ./card { Card }
 import ./fallback
 import ./names
 import ./planner { Plan, Queue, Reason, Schedule, Unmet }
@@ -115,6 +116,15 @@ fn describe_stretches(plan: fallback.Plan) -> Text {
 pub fn describe_minimum(minimum: fallback.Minimum) -> Text {
   vectors = minimum.vectors.with_noun("vector", "vectors")
   "the list needs at least {vectors} and {minimum.rate.with_commas()} interrupts/s"
+}
+
+// Returns a warning if the queue's figures aren't for the number of vectors that it asked for.
+pub fn vectors_warning(card: Card, queue: Queue) -> Text? {
+  asked = try queue.asked_vectors
+  vectors = queue.load(card).vectors
+  if vectors == asked { return none }
+  "{names.printed(queue.name)} can't keep up on {asked.with_noun("vector", "vectors")},"
+    + " so its figures are for {vectors.with_commas()}"
 }
 
 fn schedule_section(title: Text, take rows: List<List<Text>>) -> Text {

@@ -1,4 +1,5 @@
 import ./card { Setting }
+import ./samples { sample_card }
 
 const supply = Share { vectors: 3, rate: 60_000 }
 
@@ -57,6 +58,12 @@ test "a name can't send control characters to the terminal" {
   left = Share { vectors: 1, rate: 14_031 }
   plan = Plan { outcomes: [:planned(schedule_with(50))], supply, left }
   expect render([queue_named("a\n\u{1b}b")], plan).contains("a\u{fffd}\u{fffd}b")
+}
+
+test "a warning has a name that's safe to print, and commas in its numbers" {
+  queue = Queue { ..queue_named("a\n\u{1b}b"), asked_vectors: 1000 }
+  expect vectors_warning(Card { ..sample_card, vector_packet_rate: 1 }, queue)
+    == "a\u{fffd}\u{fffd}b can't keep up on 1,000 vectors, so its figures are for 800,000"
 }
 
 test "a long name doesn't make the other rows as long" {
