@@ -141,6 +141,43 @@ tr -d , < out | awk '
   END { if (!failed) check(rows == 20000, "rows are missing"); exit failed }
 '
 
+# Queues ask for no vectors, for too few, and for more than they need. Each row has to give the true
+# rate on the vectors that it shows, and the rows have to add up to what's reserved.
+awk -F , -v OFS=, '
+  NR == 1 { print $0, "vectors"; next }
+  { print $0, (NR % 7 ? NR % 7 : "") }
+' mixed.csv > spread.csv
+tr , ' ' < spread.csv > queues
+for option in --in-order --first-come --fallback; do
+  expect_exit 1 spread.csv --vectors 80000 --ceiling 300000000 $option
+  tr -d , < out | awk -v warnings="$(wc -l < err)" '
+    function up(amount, by) { return int((amount + by - 1) / by) }
+    function check(holds, what) { if (!holds) { print what ": " $0; failed = 1; exit } }
+
+    NR == FNR {
+      if (FNR == 1) next
+      packets[$1] = $2; needed = up($2, 1000000)
+      spread[$1] = $4 >= needed ? $4 : needed
+      if ($4 != "" && $4 < needed) too_few++
+      next
+    }
+
+    /^(Planned|Late|Unmet) / { table = $1 }
+
+    /^rx/ && table != "Unmet" {
+      check($9 == spread[$1], "the wrong number of vectors")
+      timer = up($9 * 1000000, $6)
+      if (timer > packets[$1]) timer = packets[$1]
+      check($10 == timer + up(packets[$1] - timer, $8), "a wrong rate")
+      vectors += $9; rate += $10
+    }
+
+    /^Vectors:/ { check($2 == vectors && 0 < vectors && vectors <= 80000, "a wrong total") }
+    /^Interrupts/ { check($2 == rate && rate <= 300000000, "a wrong total") }
+    END { if (!failed) check(warnings == too_few, "the wrong number of warnings"); exit failed }
+  ' queues -
+done
+
 # Every row of a long list is in the plan. The proofs don't cover reading the file or printing.
 queues 100000 100 500 | sed G > spaced.csv
 expect_exit 0 spaced.csv --vectors 100000 --ceiling 10000000 --max-batch 1
@@ -158,6 +195,15 @@ expect_exit 1 largest.csv --vectors $most --ceiling $most --min-holdoff-us $most
 expect_line 'Queues: 0 planned, 8 unmet'
 expect_exit 4 largest.csv --vectors $most --ceiling $most --vector-packet-rate 1 --fallback
 grep -qF 'at least 34,359,738,360 vectors and 34,359,738,360 interrupts/s' err
+
+# Each queue asks for the most vectors that it can, though its packets need only one.
+queues 8 1000000 $most | sed "1s/\$/,vectors/; 2,\$s/\$/,$most/" > widest.csv
+expect_exit 1 widest.csv --vectors $most --ceiling $most --min-holdoff-us 0 \
+  --max-holdoff-us $most --max-batch 65535
+expect_line 'Queues: 1 planned, 7 unmet'
+expect_line 'Vectors: 4,294,967,295 of 4,294,967,295 reserved, 0 left'
+expect_exit 4 widest.csv --vectors $most --ceiling $most --fallback
+grep -qF 'at least 34,359,738,360 vectors and 8,000,000 interrupts/s' err
 
 # On the slowest card, a target of 0 is stretched to hours, and the largest target with it.
 printf 'name,packet_rate,target_us,priority\na,2147450880,0,%s\nb,0,%s,%s\n' $most $most $most \
