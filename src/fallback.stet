@@ -121,6 +121,14 @@ pub fn plan(card: Card, queues: [Queue], supply: Share) -> Plan {
     }
   }
 
+  // Rule 13: each queue is on the right vectors, and its rate is for those.
+  claim if succeeds {
+    every at, queue in queues {
+      planner.is_spread_over(card, queue, result.schedules[at].share.vectors)
+        and planner.has_true_rate(queue, result.schedules[at])
+    }
+  }
+
   claim if succeeds {
     result.unstretched_rate == stretch.total_at(card, queues, 100)
   }

@@ -13,9 +13,26 @@ pub data Queue {
   asked_vectors: Positive? = none,  // With none, the choice is the planner's.
 }
 
+// The queue has just the vectors that it asks for, if they keep up. Otherwise it has the fewest
+// that do.
+pub spec fn is_spread_over(card: Card, queue: Queue, vectors: Int) -> Bool {
+  if queue.asked_vectors is some(asked) and card.keeps_up(queue.packet_rate, asked) {
+    return vectors == asked
+  }
+
+  card.keeps_up(queue.packet_rate, vectors)
+    and every fewer in 1..vectors { not card.keeps_up(queue.packet_rate, fewer) }
+}
+
 // Spreads the queue over the vectors that it asks for, but never over too few to keep up (rule 7 of
 // NOTES.md).
 pub fn Queue.load(self, card: Card) -> Load {
+  claim result.packet_rate == @packet_rate and is_spread_over(card, self, result.vectors)
+  claim card.keeps_up(@packet_rate, result.vectors)
+
+  // It's never cut down.
+  claim if @asked_vectors is some(asked) { result.vectors >= asked }
+
   least = card.load(@packet_rate)
   asked = @asked_vectors else return least
   Load { ..least, vectors: max(asked, least.vectors) }
@@ -63,6 +80,14 @@ pub spec fn is_accurate(card: Card, queue: Queue, schedule: Schedule) -> Bool {
     and schedule.latency_us == card.worst_latency_us(schedule.setting)
     and schedule.share.vectors == load.vectors
     and schedule.share.rate == load.worst_rate(schedule.setting)
+}
+
+// The schedule's rate is its setting's worst case on the schedule's own vectors.
+pub spec fn has_true_rate(queue: Queue, schedule: Schedule) -> Bool {
+  Schedule { setting, share, .. } = schedule
+  share.vectors >= 1
+    and share.rate
+      == Load { packet_rate: queue.packet_rate, vectors: share.vectors }.worst_rate(setting)
 }
 
 pub spec fn meets_target(card: Card, queue: Queue, setting: Setting) -> Bool {
@@ -302,7 +327,14 @@ pub fn plan(card: Card, queues: [Queue], order: Order) -> Plan {
     }
   }
 
-  // Its reason is true once planning has ended.
+  // Rule 13: a planned queue is on the right vectors, and its rate is for those.
+  claim every at, queue in queues {
+    if result.outcomes[at] is :planned(schedule) {
+      is_spread_over(card, queue, schedule.share.vectors) and has_true_rate(queue, schedule)
+    }
+  }
+
+  // An unmet queue's reason is true once planning has ended.
   claim every at, queue in queues {
     if result.outcomes[at] is :unmet(unmet) {
       is_true_reason(card, queue, unmet.reason, result.left)
