@@ -9,9 +9,9 @@ fewest interrupts, and then reserves its vectors and its share of the host's int
     out/moderate examples/queues.csv --vectors 8 --ceiling 200000
 
 The input is CSV with the columns `name`, `packet_rate` (packets a second) and `target_us`, and
-optionally `priority`, from a file or standard input. A quoted cell may hold commas and doubled
-quotes, but no cell may span lines, in any column or in the header. A quote that's still open at the
-end of its line refuses the whole file, and the message names that line.
+optionally `priority` and `vectors`, from a file or standard input. A quoted cell may hold commas and
+doubled quotes, but no cell may span lines, in any column or in the header. A quote that's still open
+at the end of its line refuses the whole file, and the message names that line.
 
 `--vectors` is the card's supply, and `--ceiling` is the most interrupts a second that the host
 allows. `--help` lists the options that describe the card. The example prints:
@@ -43,6 +43,27 @@ so two runs may differ. Giving both is refused. The tables are always in the ord
 It exits with 0 if every queue is planned, 1 if any is unmet or late, 2 for bad options or input, 3 if
 the plan couldn't be written, and 4 if `--fallback` has no plan. If its reader goes away, as with
 `| head`, it ends quietly with 141.
+
+## Choosing a queue's vectors
+A queue with a number in the `vectors` column is spread over that many vectors, and reserves them all,
+even if it's idle. The number is whole, from 1 to 4,294,967,295. With an empty cell, or no such column,
+it gets the fewest vectors that keep up with its packets.
+
+    name,packet_rate,target_us,vectors
+    web,800000,50,4
+    storage,2400000,200,
+
+All of a queue's figures are worked out on its vectors, with or without `--fallback`. Each vector has a
+timer of its own, so `web` needs 129,731 interrupts/s on four, where it needs 45,969 on one.
+
+A queue that asks for more vectors than are left isn't cut down to fit. It's unmet, or with
+`--fallback` there's no plan.
+
+A queue that asks for too few to keep up is treated as if its cell were empty, since a vector is never
+given more packets than it can carry and handle. Each such queue gets a warning on standard error,
+which doesn't change the exit code. With a 1 for `storage`, that's:
+
+    moderate: storage can't keep up on 1 vector, so its figures are for 3
 
 ## A setting for every queue
 An unmet queue still receives packets. `--fallback` gives every queue a setting, by loosening targets
@@ -86,7 +107,7 @@ A vector interrupts when its oldest packet has waited for the holdoff, or as soo
 packets is waiting. Each division here rounds up, unless it says otherwise.
 
     capacity     = 1,000,000,000 / packet_ns, rounded down, and at most vector_packet_rate
-    vectors      = packet_rate / capacity, and at least 1
+    vectors      = packet_rate / capacity, and at least 1 or the number that the queue asks for
     latency      = holdoff + interrupt_us + batch * packet_ns / 1000
     timer_rate   = vectors * 1,000,000 / holdoff, and at most packet_rate
     interrupts/s = timer_rate + (packet_rate - timer_rate) / batch
@@ -104,15 +125,16 @@ so a single second may have more.
 ## What's proved, and what isn't
 The proofs are about the card as src/card.stet models it. One counts the input's lines. The others
 start at the list of queues that was read, and stop at the finished plan, before it's printed. They
-hold whichever queues win, in either order.
+hold whichever queues win, in either order. A queue's *own vectors* are just those that it asks for, if
+they keep up, and otherwise the fewest that do. Its settings are compared on those.
 
 **Proved of every finished plan without `--fallback`:**
 - A queue only tries to reserve once every queue of higher priority has. In the default order, it
   also waits for the earlier queues of its own priority.
 - Each queue has one outcome. A planned queue has a setting in the card's range whose worst-case
   latency meets its own target, and the plan gives that setting's latency, vectors and rate.
-- A planned queue has the fewest vectors that keep up. With its packets spread evenly, none gets more
-  in a second than it can carry, or than it can handle at `--packet-ns` each.
+- A planned queue has its own vectors, and its rate is the worst case on those. With its packets spread
+  evenly, none gets more in a second than it can carry, or than it can handle at `--packet-ns` each.
 - No setting that meets its target has a lower interrupt rate, and none at that rate is faster.
 - Each planned queue reserves exactly those vectors and that rate, once. An unmet queue reserves
   nothing.
@@ -122,12 +144,13 @@ hold whichever queues win, in either order.
   same goes for `best alone` and the plan's whole supply. Either is `none` only if no setting fits.
 
 **Proved with `--fallback`:**
-- Each queue has a setting in the card's range and the fewest vectors that keep up, and the plan gives
-  that setting's latency and rate.
+- Each queue has a setting in the card's range and its own vectors, which keep up. The plan gives that
+  setting's latency, and its worst-case rate on those vectors.
 - The queues' vectors and rates, plus what's left, add up to the supply and the ceiling. So a plan
   never exceeds either.
 - The list is refused just if its vectors or its floors don't fit, and the refusal has those two
-  totals. Then no other settings or numbers of vectors would fit either.
+  totals. Then no other settings or numbers of vectors would fit either, short of giving a queue fewer
+  than it asks for.
 - If a queue's latency is above its target, no setting meets that target with what the queue holds
   plus what's left. Otherwise, no setting that meets it has a lower rate, and none at that rate is
   faster.
@@ -167,6 +190,8 @@ rules:
   percentage too.
 - That changing a queue's target never changes the setting of a queue of higher priority. Drawn lists
   are planned before and after such a change, with and without `--fallback`.
+- That a column of empty `vectors` cells gives the same answer as no such column, and that just the
+  queues that ask for too few vectors get a warning.
 - That 2,048 queues on the default card take under a second. A script times them with 1 to 2,048
   priorities.
 - That the card's options and the two budgets reach the plan, that it's printed faithfully, and the
