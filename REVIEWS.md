@@ -1,0 +1,44 @@
+# Reviews
+
+## 2027-01-07, after the `vectors` column
+**No bug found.**
+
+### What was tried
+- 4,000 drawn cards and lists, against a separate planner written from README.md, which tries every
+  setting and percentage. They had priorities, `vectors` cells, ties, idle queues and budgets at their
+  edges, with and without `--fallback`. Every row, total, exit code and count of warnings agreed.
+- 100 races of 2,048 queues with `--first-come`. The rows always added up, within both budgets.
+- About 100 odd lists and options: byte-order marks, line ends, quotes, short and long rows, a list
+  pasted twice, invisible and control characters, ways to write a number, and a plan fed back in.
+- Links, a slow pipe, odd file names, and closed or full streams.
+- 100,000 queues in as many priorities (2 s, or 11 s with `--fallback`), 500,000 columns, 5,000,000
+  blank lines, and cells of megabytes.
+
+### For the owner to decide
+Each of these was seen, and none breaks a written rule. Unless others are given, the options are
+`--vectors 8 --ceiling 200000`.
+
+1. **Should a header that's nearly `vectors` or `priority` be refused, or get a warning?** It counts as
+   another column, and is ignored in silence. `web,800000,50,4` under
+   `name,packet_rate,target_us,Vectors` is planned on 1 vector at 45,969 interrupts/s, with exit 0.
+   On the four that were meant, that setting can raise 141,015. A no-break space after `vectors` does
+   the same, though the header looks right. Under `Priority`, with `--vectors 1`, `web,800000,50,0`
+   wins over `trading,500000,20,9`.
+2. **Should a queue that asks for too few vectors be given more?** This is NOTES.md's open question.
+   `storage,2400000,200,1` is planned on 3, with exit 0 and a warning that's only on standard error.
+   An engineer who keeps it on one core gets none of that row's figures. The extra vectors can also
+   shut out another queue: with `--vectors 3`, a `web,800000,50,1` below it is unmet, though the list
+   asks for only 2.
+3. **Should a plan warn of a vector that has no time to spare?** With `--packet-ns 1000`,
+   `web,1000000,50` is planned at 50 us on one vector, which is then busy all the time. By the card's
+   figures, a burst of 1,000 packets takes 1,000 us to handle. It's settled that `--interrupt-us`
+   covers such waits, but the plan doesn't show where its default of 5 is too low. The proof that
+   vectors keep up also takes a queue's packets to be spread evenly over them.
+4. **Is about a minute too long on the largest cards?** With `--max-batch 65535 --max-holdoff-us 65535
+   --vectors 9000 --ceiling 20000000 --fallback`, 2,048 queues in as many priorities took 69 s, on one
+   core of four. In one priority they took 16 s. A like list took 124 s with the longest holdoff that's
+   allowed. On the default card it's a quarter of a second, and only that card has a promised time.
+   Queue i, from 0, had the packet rate `i * 7919 % 3000001`, the target `10 + i * 31 % 40` and the
+   priority i.
+5. **Should a last line with no line end get a warning?** A file that's cut inside its last cell is
+   planned as it stands. `web,800000,50,4` without its last byte is planned on 1 vector, with exit 0.
