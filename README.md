@@ -123,56 +123,60 @@ and a queue gives no largest burst. Packet rates, interrupt rates and the ceilin
 so a single second may have more.
 
 ## What's proved, and what isn't
-The proofs are about the card as src/card.stet models it. One counts the input's lines. The others
-start at the list of queues that was read, and stop at the finished plan, before it's printed. They
-hold whichever queues win, in either order. A queue's *own vectors* are just those that it asks for, if
-they keep up, and otherwise the fewest that do. Its settings are compared on those.
+The proofs are about the card as it's described above, with each queue's packets spread evenly over its
+vectors. They cover the planning, with or without `--first-come`. Reading the options and the list is
+only tested, apart from the number of queues, and so are printing the plan and the exit code.
+
+A queue's *own vectors* are the number that it asks for. If it asks for none, or for too few to keep
+up, they're the fewest that do keep up. Wherever a rule compares a queue's settings, it's on its own
+vectors.
 
 **Proved of every finished plan without `--fallback`:**
 - A queue only tries to reserve once every queue of higher priority has. In the default order, it
   also waits for the earlier queues of its own priority.
 - Each queue has one outcome. A planned queue has a setting in the card's range whose worst-case
   latency meets its own target, and the plan gives that setting's latency, vectors and rate.
-- A planned queue has its own vectors, and its rate is the worst case on those. With its packets spread
-  evenly, none gets more in a second than it can carry, or than it can handle at `--packet-ns` each.
-- No setting that meets its target has a lower interrupt rate, and none at that rate is faster.
-- Each planned queue reserves exactly those vectors and that rate, once. An unmet queue reserves
-  nothing.
+- A planned queue has its own vectors, and its rate is the worst case on those. No vector gets more
+  packets a second than it can carry and handle.
+- No setting that meets a planned queue's target has a lower interrupt rate, and none at that rate is
+  faster.
+- Each planned queue reserves exactly its vectors and its rate, once. An unmet queue reserves nothing.
 - `no setting is that fast` is only given if no setting meets the target. Any other `why` gives the
   least that the queue needs to meet it, and names just the budgets that have less than that left.
-- An unmet queue's `best` fits what the plan says is left, and no setting that fits is faster. The
-  same goes for `best alone` and the plan's whole supply. Either is `none` only if no setting fits.
+- An unmet queue's `best` is the lowest latency that it can get from what's left, and `best alone` is
+  the lowest from the whole of both budgets. Either is `none` only if no setting fits.
 
 **Proved with `--fallback`:**
 - Each queue has a setting in the card's range and its own vectors, which keep up. The plan gives that
   setting's latency, and its worst-case rate on those vectors.
 - The queues' vectors and rates, plus what's left, add up to the supply and the ceiling. So a plan
   never exceeds either.
-- The list is refused just if its vectors or its floors don't fit, and the refusal has those two
-  totals. Then no other settings or numbers of vectors would fit either, short of giving a queue fewer
-  than it asks for.
-- If a queue's latency is above its target, no setting meets that target with what the queue holds
-  plus what's left. Otherwise, no setting that meets it has a lower rate, and none at that rate is
-  faster.
+- There's a plan unless the queues' vectors or floors don't fit, and then the message's two totals are
+  right. No other settings or numbers of vectors would fit either, short of giving a queue fewer than
+  it asks for.
+- A queue is only late if no setting meets its target with what it holds plus what's left. How late it
+  is, and that higher priorities are served first, are only tested.
+- For a queue that's on time, no setting that meets its target has a lower rate, and none at that rate
+  is faster.
 - The ceiling for no stretch is the sum of all queues' rates at 100%.
 
 **Proved of the parts:**
 - A list that's accepted gives as many queues as it has lines below the header that aren't blank.
 - The searches for a setting always end, and never overflow.
-- In the long run, no mix of timer and batch interrupts is above a queue's worst-case rate. That
-  rate is at most 2 a second above a mix that the timers and the packets allow.
+- In the long run, no traffic raises more interrupts than a queue's worst-case rate. That rate isn't
+  padded: it's at most 2 a second above what the queue's timers and packet rate allow.
 - A reservation records the queue's whole share if it fits what's left, and otherwise nothing. No
   other code records a share, and none is given back.
-- At a stretch, a queue's setting is within its limit. No other that is has a lower rate, and none at
-  that rate is faster.
+- The setting that's found for a stretched target meets it with the fewest interrupts, and none at
+  that rate is faster. A target below the card's lowest latency counts as that latency.
 - Given some queues and a room that their floors fit, the search for a stretch finds the least
   percentage at which they fit it.
 
-**Checked on every call.** A proof can't follow the ledger that the cores share from one call to the
-next. So without `--fallback`, the program stops, and prints no plan, sooner than break one of these
-rules:
-- The ledger records no share that doesn't fit, and no second share for one queue. Given that, it's
-  proved that what the queues hold and what's left add up to the supply and the ceiling.
+**Checked on every call.** Without `--fallback`, the cores share one record of what's reserved, which the
+proofs can't follow. So the program checks these rules as it runs, and if one is broken, it stops and
+prints no plan:
+- No queue reserves more than is left, or reserves twice. Given that, it's proved that what the queues
+  hold and what's left add up to the supply and the ceiling.
 - The planned queues' vectors and rates, plus what's left, add up to the supply and the ceiling. So
   a plan never exceeds either.
 - A queue that was refused still doesn't fit once planning has ended. Given that, it's proved that
@@ -185,9 +189,9 @@ rules:
 - That without `--first-come` earlier queues win and every run gives the same plan, and how ties
   between settings are settled. On drawn cards and lists, in many simulated orders, whole plans are
   compared with a plain planner's, which tries every setting.
-- That with `--fallback` each priority gets the right room, its leftovers go in file order, and the
-  right stretches are reported. Drawn plans are compared with the plain planner's, which tries every
-  percentage too.
+- That with `--fallback` each priority gets the right room, no queue is later than its priority's
+  stretch allows, leftovers go in file order, and the right stretches are reported. Drawn plans are
+  compared with the plain planner's, which tries every percentage too.
 - That changing a queue's target never changes the setting of a queue of higher priority. Drawn lists
   are planned before and after such a change, with and without `--fallback`.
 - That a column of empty `vectors` cells gives the same answer as no such column, and that just the
