@@ -42,3 +42,42 @@ Each of these was seen, and none breaks a written rule. Unless others are given,
    priority i.
 5. **Should a last line with no line end get a warning?** A file that's cut inside its last cell is
    planned as it stands. `web,800000,50,4` without its last byte is planned on 1 vector, with exit 0.
+
+## 2027-01-07, a second look at the same code
+**No bug found.**
+
+### What was tried
+- 5,000 drawn cards and lists, with numbers of every size up to the limits, on both a plain build and a
+  release. Each plan's own figures were fed back in, where they were small enough to give. `best` and
+  `best alone` are met as targets, and 1 us less isn't. The totals of exit 4 give a plan, and the
+  ceiling for no stretch gives no stretch, but one less doesn't. With `--fallback`, neither a lower
+  priority's target nor how the priorities are mixed in the file changed a queue's row.
+- 40,000 lists with one or two stray characters, against a separate CSV reader. No queue was lost or
+  misread. The program only accepts more: `800.0` is 800, and a form feed or quoted CR around a heading
+  is dropped. `800.000` is refused. In 1,500 other bad lists, the message named the right line.
+- Every Unicode character in a name, and names made of a million accents, joined emoji or quotes.
+- Signals while reading, planning and printing, non-blocking pipes, a terminal, a socket that's reset,
+  a limit on the output's size, and 20,000 warnings to a stalled reader. No partial plan had exit 0 or 1.
+- 2,048 queues on the default card, on a single core, which took at most 0.14 s.
+
+### For the owner to decide
+The five questions above are still open. These were seen too, and each follows the rules as they're
+written. The options are again `--vectors 8 --ceiling 200000`, unless others are given.
+
+6. **Should a batch of 1 be charged for the holdoff?** README.md says that a vector interrupts as soon
+   as a batch is waiting, so at a batch of 1 no packet waits for the timer. The latency formula, which
+   is settled, adds the holdoff anyway. With `--min-holdoff-us 50`, `control,100,20` is unmet, with
+   `no setting is that fast` and a `best` of 56 us. By that description, a batch of 1 serves it in 6 us,
+   for 100 interrupts/s. The error is on the safe side, and only 2 us on the default card.
+7. **Should a target that no setting can meet decide its priority's stretch?** With `--ceiling 100000
+   --fallback`, `web,800000,50` and `probe,100000,1` are stretched to 1,700%, so `web` gets 850 us and
+   `probe` 17 us. With a target of 8 us for `probe`, which is the card's lowest latency, they get
+   125 us and 20 us. So writing 0 or 1 for "as fast as possible" can cost the other queues dearly.
+8. **Should a queue that's unmet lose its vectors to a lower priority?** With `--vectors 1`,
+   `trading,500000,10,9` is refused for its rate alone, and `web,800000,50,0` then takes the vector.
+   `trading` is shown with a `best` of `none` and `needs 1 vector and 312,500 interrupts/s`, though it
+   had the first turn, and would have been planned with a target of 14 us. NOTES.md allows this.
+9. **Should README.md warn that a higher ceiling can make a queue miss its target?** With `--fallback`,
+   examples/queues.csv has `storage` on time at a ceiling of 225,000, and late, at 320 us, at 230,000.
+   Without it, and with `--vectors 200`, examples/tight.csv has 16 queues planned at 35,000, and 8 at
+   40,000. An engineer who rounds the ceiling up can't count on keeping what was on time.
