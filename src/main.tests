@@ -525,6 +525,57 @@ test "--help explains the vectors column" with scenarios {
   })
 }
 
+test "a heading is read despite a capital or a no-break space" with scenarios {
+  input = "name,packet_rate,target_us,{each("Vectors", "vectors\u{a0}")}\nweb,800000,50,4\n"
+  stdout = """
+    Unmet  target   best  best alone  why
+    web     50 us  64 us       64 us  needs 129,731 interrupts/s
+
+    Queues: 0 planned, 1 unmet
+    Vectors: 0 of 8 reserved, 8 left
+    Interrupts/s: 0 of 100,000 reserved, 100,000 left
+
+    """
+  with_tool(() => {
+    expect run_command("--vectors 8 --ceiling 100000", input: input)
+      == CommandResult { exit_code: 1, stdout }
+  })
+}
+
+test "all five headings are read that way, and one that's only alike is ignored" with scenarios {
+  input = """
+    Name,Packet_Rate,TARGET_US,Prio\u{200b}rity,vectors\u{a0},Vector
+    web,800000,50,0,4,1
+    trading,500000,20,9,2,1
+
+    """
+  stdout = """
+    Planned  target  latency  holdoff  batch  vectors  interrupts/s
+    trading   20 us    20 us    12 us     12        2       194,445
+
+    Unmet  target  best  best alone  why
+    web     50 us  none       24 us  needs 4 vectors and 129,731 interrupts/s
+
+    Queues: 1 planned, 1 unmet
+    Vectors: 2 of 4 reserved, 2 left
+    Interrupts/s: 194,445 of 300,000 reserved, 105,555 left
+
+    """
+  with_tool(() => {
+    expect run_command("--vectors 4 --ceiling 300000", input: input)
+      == CommandResult { exit_code: 1, stdout }
+  })
+}
+
+test "two headings for one column refuse the list" with scenarios {
+  input = "name,packet_rate,target_us,vectors,Vectors\nweb,800000,50,4,2\n"
+  stderr = "moderate: the header row has more than one column named vectors\n"
+  with_tool(() => {
+    expect run_command("--vectors 8 --ceiling 200000", input: input)
+      == CommandResult { exit_code: 2, stderr }
+  })
+}
+
 fn options_for(card: Card, supply: Share) -> Text {
   "--vectors {supply.vectors} --ceiling {supply.rate} --min-holdoff-us {card.min_holdoff_us}"
     + " --max-holdoff-us {card.max_holdoff_us} --max-batch {card.max_batch}"
