@@ -139,6 +139,118 @@ test "any list's vectors are read back, however it's laid out" (
   expect parse(contents) == queues
 }
 
+table Column  | heading: Str {
+  of_name     | "name"
+  of_rate     | "packet_rate"
+  of_target   | "target_us"
+  of_priority | "priority"
+  of_vectors  | "vectors"
+}
+
+const invisibles: List<Text> = [
+  "\u{200b}",
+  "\u{feff}",
+  "\u{ad}",
+  "\u{200e}",
+  "\u{202c}",
+  "\u{2060}",
+  "\u{fe0f}",
+  "\u{e0041}",
+]
+
+const spaces: List<Text> = [
+  " ",
+  "\t",
+  "\u{b}",
+  "\u{c}",
+  "\u{85}",
+  "\u{a0}",
+  "\u{2009}",
+  "\u{2028}",
+  "\u{202f}",
+  "\u{3000}",
+]
+
+fn padding(picks: [u8]) -> Text {
+  choices = spaces + invisibles
+  picks.map(pick => choices[Int(pick) % choices.size]).join("")
+}
+
+// A way to type a heading that makes no difference to it. Each bit of `capitals` is for one letter.
+data Typing {
+  capitals: u16,
+  hidden: List<(u8, u8)>,  // A place in the heading, and the invisible character that goes there.
+  around: (List<u8>, List<u8>),
+  around_quotes: (List<u8>, List<u8>)?,
+}
+
+fn Typing.of(self, heading: Str) -> Text {
+  var typed = padding(@around.0)
+  for at, letter in heading.char_list() {
+    for (place, pick) in @hidden {
+      if Int(place) % heading.size == at { typed.add(invisibles[Int(pick) % invisibles.size]) }
+    }
+
+    typed.add(if (Int(@capitals) >> at) % 2 == 1 { "{letter}".upper_ascii() } else { "{letter}" })
+  }
+
+  typed.add(padding(@around.1))
+  (before, after) = @around_quotes else return typed
+  "{padding(before)}\"{typed}\"{padding(after)}"
+}
+
+const full_row = "Web\u{a0}1,1,2,3,4"
+
+const full_queue = Queue {
+  name: "Web\u{a0}1",
+  packet_rate: 1,
+  target_us: 2,
+  priority: 3,
+  asked_vectors: 4,
+}
+
+test "every column is read, however its heading is typed" (typings: [Typing; 5]) {
+  headings = Column.all.map(column => typings[Int(column)].of(column.heading))
+  expect parse("{headings.join(",")}\n{full_row}\n") == [full_queue]
+}
+
+test "a second heading for a column refuses the list, however the two are typed" (
+  typings: [Typing; 5],
+  repeated: Column,
+  again: Typing,
+) {
+  headings = Column.all.map(column => typings[Int(column)].of(column.heading))
+  expect complaint("{headings.join(",")},{again.of(repeated.heading)}\n{full_row},5\n")
+    == "the header row has more than one column named {repeated.heading}"
+}
+
+test "a heading with one visible difference is another column" (
+  changed: Column,
+  place: u8,
+  typing: Typing,
+) {
+  heading = changed.heading
+  at = 1 + Int(place) % (heading.size - 1)
+  other = each(
+    heading[..at] + heading[at + 1..],
+    heading[..at] + each("s", " ", "\u{a0}", "\u{301}", "\u{1}") + heading[at..],
+  )
+
+  headings = Column.all.map(column => "{column.heading}")
+  expect parse("{typing.of(other)},{headings.join(",")}\nx,{full_row}\n") == [full_queue]
+}
+
+test "only A to Z count as capitals, and not letters that look like them" {
+  other = each("pac\u{212a}et_rate", "PR\u{130}ORITY", "vector\u{17f}", "\u{ff36}ectors")
+  expect parse("{other},name,packet_rate,target_us,priority,vectors\nx,{full_row}\n")
+    == [full_queue]
+}
+
+test "a CR by itself isn't a space, so a file that ends its lines that way is refused" {
+  expect complaint("name,packet_rate,target_us,note\ra,1,2,x\r")
+    .starts_with("a CR isn't followed by an LF, on line 1")
+}
+
 test "a byte-order mark is skipped" { expect parse("\u{feff}{header}a,1,2\n")[0].name == "a" }
 
 test "a quoted name can't span lines" {
