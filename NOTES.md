@@ -29,6 +29,8 @@
     shows, and the queue reserves exactly those vectors and that rate.
 14. A list with no `vectors` column, or with only empty cells in it, gets the answer that it got before
     that column was read.
+15. Headings that differ only in capitals, invisible characters or the spaces around them give the
+    same answer.
 
 Rules 4 to 6 concern runs without `--fallback`, since no queue is unmet with it. In rules 5, 6, 10 and
 11, a queue is never on fewer vectors than it asks for.
@@ -50,7 +52,10 @@ Rules 4 to 6 concern runs without `--fallback`, since no queue is unmet with it.
   kind of a space and how an accent is typed make no difference, and control characters all print as
   U+FFFD. Upper and lower case are different, and so are like letters of different alphabets.
 - Columns may come in any order. Other columns, blank lines, and plain spaces and tabs around a
-  cell are ignored. None of the five columns that are read may appear twice.
+  cell are ignored.
+- The spaces and invisible characters around a heading may be inside or outside its quotes. The marks
+  that override or embed a direction of text are invisible in a heading, which is never printed,
+  though in a name they print as U+FFFD.
 - A line ends with LF or CR LF. A CR by itself is part of a quoted cell, and is refused in any other.
 - One bad row refuses the whole file, and nothing is planned. A row of just commas is a bad row.
   A header with no rows is an empty plan.

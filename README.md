@@ -13,6 +13,10 @@ optionally `priority` and `vectors`, from a file or standard input. A quoted cel
 doubled quotes, but no cell may span lines, in any column or in the header. A quote that's still open
 at the end of its line refuses the whole file, and the message names that line.
 
+In a heading, the capitals A to Z make no difference, and nor do invisible characters or spaces of any
+kind around it. Two headings for one column refuse the list. Any other heading is ignored with no
+warning, even one that's as close as `vector`, so check the spelling of `priority` and `vectors`.
+
 `--vectors` is the card's supply, and `--ceiling` is the most interrupts a second that the host
 allows. `--help` lists the options that describe the card. The example prints:
 
@@ -207,5 +211,7 @@ prints no plan:
   at a time.
 - That a good list is accepted, and that each queue has its own line's cells. Drawn lists are read
   back in many layouts. Drawn stray quotes, and names that look blank or alike, are refused.
+- That a heading's capitals, invisible characters and surrounding spaces make no difference. Drawn
+  headings for all five columns are read, refused if they're repeated, and ignored if they're misspelled.
 - That the whole file is read, and every queue is printed. A script plans a list of 200,000 lines.
 - That one long cell doesn't lengthen every row, or slow the reading of each.

@@ -4,14 +4,18 @@ import unicode
 // Returns the name as a table shows it, on one line and safe to send to a terminal.
 pub fn printed(name: Str) -> Text { unicode.format_table([[name]], []).trim_suffix("\n") }
 
-// Returns the same text for names that differ only in invisible characters, in their kinds of
-// space, in the spaces around them, or in how an accent is typed.
-pub fn appearance(name: Str) -> Text {
-  var visible = ""
-  for char in printed(name).chars {
+// Leaves out the invisible characters, and makes each kind of space a plain one. A CR stays, since
+// it may have been meant to end a line.
+pub fn visible(text: Str) -> Text {
+  var seen = ""
+  for char in text.chars {
     if unicode.is_default_ignorable(char) { continue }
-    visible.push_char(if char.is_space() { ' ' } else { char })
+    seen.push_char(if char.is_space() and char != '\r' { ' ' } else { char })
   }
 
-  unicode.nfc(visible.trim())
+  seen
 }
+
+// Returns the same text for names that differ only in invisible characters, in their kinds of
+// space, in the spaces around them, or in how an accent is typed.
+pub fn appearance(name: Str) -> Text { unicode.nfc(visible(printed(name)).trim()) }

@@ -1,7 +1,7 @@
 // Reads the list of queues, which is CSV with a header row.
 import csv
 import ./card { Amount, Positive }
-import ./names { appearance }
+import ./names { appearance, visible }
 import ./planner { Queue }
 
 const required_columns = ["name", "packet_rate", "target_us"]
@@ -90,13 +90,15 @@ pub fn parse(contents: [u8]) -> List<Queue> {
       continue
     }
 
-    step = read_line(edit reader, line)
     if not has_header {
+      // The whole line is made plain, so that any space may also stand outside a heading's quotes.
+      _ = read_line(edit reader, visible(line).lower_ascii())
       reader = reader_below(reader.names, at + 1)
       has_header = true
       continue
     }
 
+    step = read_line(edit reader, line)
     if step is not :row { panic("a line that isn't blank is a row, or is refused") }
     row = reader.decode<Row>(csv.RecordOptions {
       trim_cells: true,
