@@ -576,6 +576,91 @@ test "two headings for one column refuse the list" with scenarios {
   })
 }
 
+test "a batch of 1 meets a target that's below the shortest holdoff" with scenarios {
+  input = """
+    name,packet_rate,target_us
+    control,100,20
+    sensor,20000,5
+    trading,500000,55
+    web,800000,56
+
+    """
+  stdout = """
+    Planned  target  latency  holdoff  batch  vectors  interrupts/s
+    control   20 us     6 us    50 us      1        1           100
+
+    Unmet    target   best  best alone  why
+    sensor     5 us   6 us        6 us  no setting is that fast
+    trading   55 us  56 us       56 us  needs 500,000 interrupts/s
+    web       56 us  57 us       57 us  needs 215,000 interrupts/s
+
+    Queues: 1 planned, 3 unmet
+    Vectors: 1 of 8 reserved, 7 left
+    Interrupts/s: 100 of 200,000 reserved, 199,900 left
+
+    """
+  with_tool(() => {
+    expect run_command("--vectors 8 --ceiling 200000 --min-holdoff-us 50", input: input)
+      == CommandResult { exit_code: 1, stdout }
+  })
+}
+
+test "the default card's lowest latency is 6 us, at a batch of 1" with scenarios {
+  input = """
+    name,packet_rate,target_us
+    trading,500000,6
+    sensor,20000,7
+    control,100,6
+
+    """
+  stdout = """
+    Planned  target  latency  holdoff  batch  vectors  interrupts/s
+    trading    6 us     6 us     2 us      1        1       500,000
+    sensor     7 us     6 us     2 us      1        1        20,000
+
+    Unmet    target  best  best alone  why
+    control    6 us  none        6 us  needs 100 interrupts/s
+
+    Queues: 2 planned, 1 unmet
+    Vectors: 2 of 8 reserved, 6 left
+    Interrupts/s: 520,000 of 520,000 reserved, 0 left
+
+    """
+  with_tool(() => {
+    expect run_command("--vectors 8 --ceiling 520000", input: input)
+      == CommandResult { exit_code: 1, stdout }
+  })
+}
+
+test "with --fallback too, a batch of 1 isn't charged for the holdoff" with scenarios {
+  input = """
+    name,packet_rate,target_us,priority
+    control,100,20,1
+    probe,100000,0,1
+    web,800000,50,
+
+    """
+  stdout = """
+    Planned  target  latency  holdoff  batch  vectors  interrupts/s
+    control   20 us     6 us    50 us      1        1           100
+
+    Late   target  latency  holdoff  batch  vectors  interrupts/s
+    probe    0 us     6 us    50 us      1        1       100,000
+    web     50 us    62 us    50 us     28        1        47,858
+
+    Queues: 1 planned, 2 late
+    Vectors: 3 of 8 reserved, 5 left
+    Interrupts/s: 147,958 of 150,000 reserved, 2,042 left
+    Priority 0: stretched to 124%
+    Ceiling for no stretch: 900,100
+
+    """
+  with_tool(() => {
+    expect run_command("--vectors 8 --ceiling 150000 --min-holdoff-us 50 --fallback", input: input)
+      == CommandResult { exit_code: 1, stdout }
+  })
+}
+
 fn options_for(card: Card, supply: Share) -> Text {
   "--vectors {supply.vectors} --ceiling {supply.rate} --min-holdoff-us {card.min_holdoff_us}"
     + " --max-holdoff-us {card.max_holdoff_us} --max-batch {card.max_batch}"
