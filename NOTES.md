@@ -31,9 +31,10 @@
     that column was read.
 15. Headings that differ only in capitals, invisible characters or the spaces around them give the
     same answer.
+16. No queue is unmet or late if a batch of 1 meets its target with what it holds plus what's left.
 
-Rules 4 to 6 concern runs without `--fallback`, since no queue is unmet with it. In rules 5, 6, 10 and
-11, a queue is never on fewer vectors than it asks for.
+Rules 4 to 6 concern runs without `--fallback`, since no queue is unmet with it. In rules 5, 6, 10, 11
+and 16, a queue is never on fewer vectors than it asks for.
 
 ## Other rules
 - Every number that's given is whole, from 0 to 4,294,967,295, as in the card's 32-bit registers. A

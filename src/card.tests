@@ -1,4 +1,4 @@
-import ./samples { sample_card }
+import ./samples { SmallCard, all_settings, sample_card }
 
 test "a queue gets a vector for each part of its packets that one can carry" {
   expect sample_card.vectors_for(0) == 1
@@ -36,24 +36,36 @@ test "every packet interrupts if nothing holds it back until the next one" {
   expect load.worst_rate(Setting { holdoff_us: 1000, batch: 1 }) == 5000
 }
 
-// Plays packets through one vector, and counts its interrupts. `arrivals_us` is sorted.
-fn count_interrupts(setting: Setting, arrivals_us: [Int]) -> Int {
-  var interrupts = 0, waiting = 0, deadline = 0
-  for now in arrivals_us {
-    if waiting > 0 and now >= deadline {
-      interrupts += 1
+// `waited` is how long the oldest of the packets was held back.
+data Interrupt { waited: Int, packets: Int }
+
+// Plays packets through one vector, and returns its interrupts. `arrivals` is sorted, and in the
+// same unit of time as `holdoff`.
+fn play(holdoff: Int, batch: Batch, arrivals: [Int]) -> List<Interrupt> {
+  var interrupts = List<Interrupt>(), waiting = 0, oldest = 0
+  for now in arrivals {
+    if waiting > 0 and now >= oldest + holdoff {
+      interrupts.push(Interrupt { waited: holdoff, packets: waiting })
       waiting = 0
     }
 
-    if waiting == 0 { deadline = now + setting.holdoff_us }
+    if waiting == 0 { oldest = now }
     waiting += 1
-    if waiting == setting.batch {
-      interrupts += 1
+    if waiting == batch {
+      interrupts.push(Interrupt { waited: now - oldest, packets: waiting })
       waiting = 0
     }
   }
 
-  interrupts + min(waiting, 1)
+  if waiting > 0 {
+    interrupts.push(Interrupt { waited: holdoff, packets: waiting })
+  }
+
+  interrupts
+}
+
+fn count_interrupts(setting: Setting, arrivals_us: [Int]) -> Int {
+  play(setting.holdoff_us, setting.batch, arrivals_us).size
 }
 
 test "traffic can reach the worst rate" {
@@ -76,4 +88,33 @@ test "a second of traffic stays within the worst rate" (
   load = Load { packet_rate: arrivals.size, vectors: 1 }
   arrivals_us = arrivals.sorted().map(tenths => tenths * 100_000)
   expect count_interrupts(setting, arrivals_us) <= load.worst_rate(setting)
+}
+
+// Returns the longest that any of these packets takes to be handled, rounded up. Any wait behind
+// earlier batches is left out.
+fn played_latency_us(card: Card, setting: Setting, arrivals_ns: [Int]) -> Int {
+  latencies_ns = play(setting.holdoff_us * 1000, setting.batch, arrivals_ns)
+    .map(raised => raised.waited + card.interrupt_us * 1000 + raised.packets * card.packet_ns)
+  (latencies_ns.max() else panic("no packets")).ceil_div(1000)
+}
+
+test "traffic can reach the worst latency, so no queue is charged for a wait that can't happen" (
+  small: SmallCard,
+) {
+  card = small.card()
+
+  // With a holdoff of 0 no batch can fill, but the formula still allows for a full one.
+  for setting in all_settings(card).filter(setting => setting.holdoff_us > 0) {
+    // One packet comes alone, and the rest of a batch come just before its holdoff ends.
+    arrivals_ns = [0] + List.filled(setting.batch - 1, setting.holdoff_us * 1000 - 1)
+    expect played_latency_us(card, setting, arrivals_ns) == card.worst_latency_us(setting)
+  }
+}
+
+test "no traffic is slower than the worst latency" (small: SmallCard, later_ns: List<u16>) {
+  card = small.card()
+  arrivals_ns = [0] + later_ns.sorted().map(time_ns => Int(time_ns))
+  for setting in all_settings(card) {
+    expect played_latency_us(card, setting, arrivals_ns) <= card.worst_latency_us(setting)
+  }
 }

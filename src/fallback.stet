@@ -121,6 +121,19 @@ pub fn plan(card: Card, queues: [Queue], supply: Share) -> Plan {
     }
   }
 
+  // Rule 16: no queue is late that a batch of 1 would serve with what it holds plus what's left.
+  claim if succeeds {
+    every at, queue in queues {
+      if is_late(queue, result.schedules[at]) {
+        not planner.is_served_at_once(
+          card,
+          queue,
+          result.schedules[at].share.rate + result.left.rate,
+        )
+      }
+    }
+  }
+
   // Rule 13: each queue is on the right vectors, and its rate is for those.
   claim if succeeds {
     every at, queue in queues {

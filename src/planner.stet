@@ -94,6 +94,12 @@ pub spec fn meets_target(card: Card, queue: Queue, setting: Setting) -> Bool {
   card.accepts(setting) and card.worst_latency_us(setting) <= queue.target_us
 }
 
+// A batch of 1 interrupts for each packet as it arrives. This says that it would meet the queue's
+// target within `rate`, and on purpose doesn't go by the card's formulas.
+pub spec fn is_served_at_once(card: Card, queue: Queue, rate: Int) -> Bool {
+  card.interrupt_us * 1000 + card.packet_ns <= queue.target_us * 1000 and queue.packet_rate <= rate
+}
+
 // The schedule meets the queue's target. No setting that does costs less, and none that costs as
 // little is faster.
 pub spec fn is_cheapest(card: Card, queue: Queue, schedule: Schedule) -> Bool {
@@ -309,6 +315,13 @@ pub fn plan(card: Card, queues: [Queue], order: Order) -> Plan {
       every setting: Setting {
         not (meets_target(card, queue, setting) and fits(card, queue, setting, result.left))
       }
+    }
+  }
+
+  // Rule 16: in particular, a batch of 1 wouldn't.
+  claim every at, queue in queues {
+    if result.outcomes[at] is :unmet(_) and queue.load(card).vectors <= result.left.vectors {
+      not is_served_at_once(card, queue, result.left.rate)
     }
   }
 
