@@ -27,8 +27,7 @@
     priority.
 13. A planned or late queue's row gives the true worst-case interrupt rate on the vectors that the row
     shows, and the queue reserves exactly those vectors and that rate.
-14. A list with no `vectors` column, or with only empty cells in it, gets the answer that it got before
-    that column was read.
+14. A column of empty `vectors` cells gives the same answer as no such column.
 15. Headings that differ only in capitals, invisible characters or the spaces around them give the
     same answer.
 16. No queue is unmet or late if a batch of 1 meets its target with what it holds plus what's left.
@@ -48,7 +47,8 @@ and 16, a queue is never on fewer vectors than it asks for.
 - The planner doesn't look for the largest set of queues that fits, so one busy queue can shut out
   many quiet ones. A queue after an unmet one is still planned if it fits, even if its priority is
   lower.
-- Of two settings with the same interrupt rate and latency, a queue gets the smaller batch.
+- Of two settings with the same interrupt rate and latency, a queue gets the smaller batch. If
+  that ties too, it gets the shorter holdoff.
 - Queue names can't be blank or repeated, going by how they're printed. Invisible characters, the
   kind of a space and how an accent is typed make no difference, and control characters all print as
   U+FFFD. Upper and lower case are different, and so are like letters of different alphabets.

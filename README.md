@@ -24,11 +24,11 @@ allows. `--help` lists the options that describe the card. The example prints:
     web         50 us     50 us    31 us     56        1        45,969
     storage    200 us    200 us   135 us    240        3        32,131
     backup   1,000 us  1,000 us   931 us    256        1         2,243
-    control    500 us      8 us     2 us      1        1           100
+    control    500 us      6 us     2 us      1        1           100
 
     Unmet    target   best  best alone  why
     trading   10 us  20 us       14 us  needs 312,500 interrupts/s
-    sensor     5 us   8 us        8 us  no setting is that fast
+    sensor     5 us   6 us        6 us  no setting is that fast
 
     Queues: 4 planned, 2 unmet
     Vectors: 6 of 8 reserved, 2 left
@@ -89,13 +89,13 @@ A queue is late if its worst-case latency is above its own target, and otherwise
 
     Planned    target   latency  holdoff  batch  vectors  interrupts/s
     backup   1,000 us  1,000 us   931 us    256        1         2,243
-    control    500 us      8 us     2 us      1        1           100
+    control    500 us      6 us     2 us      1        1           100
 
     Late     target  latency  holdoff  batch  vectors  interrupts/s
     web       50 us    90 us    59 us    104        1        24,480
     storage  200 us   360 us   291 us    256        3        19,645
     trading   10 us    18 us    10 us     12        1       133,334
-    sensor     5 us     8 us     2 us      1        1        20,000
+    sensor     5 us     6 us     2 us      1        1        20,000
 
     Queues: 2 planned, 4 late
     Vectors: 8 of 8 reserved, 0 left
@@ -112,7 +112,8 @@ packets is waiting. Each division here rounds up, unless it says otherwise.
 
     capacity     = 1,000,000,000 / packet_ns, rounded down, and at most vector_packet_rate
     vectors      = packet_rate / capacity, and at least 1 or the number that the queue asks for
-    latency      = holdoff + interrupt_us + batch * packet_ns / 1000
+    wait         = holdoff, or 0 at a batch of 1
+    latency      = wait + interrupt_us + batch * packet_ns / 1000
     timer_rate   = vectors * 1,000,000 / holdoff, and at most packet_rate
     interrupts/s = timer_rate + (packet_rate - timer_rate) / batch
 
@@ -120,7 +121,8 @@ packets is waiting. Each division here rounds up, unless it says otherwise.
 0, it's just `--vector-packet-rate`. A `--packet-ns` above 1,000,000,000 is refused.
 
 The worst traffic keeps every timer firing with lone packets, and sends the rest in bursts that fill
-whole batches. With a holdoff of 0, every packet interrupts.
+whole batches. With a holdoff of 0, every packet interrupts. So it does at a batch of 1, which never
+waits for the holdoff. That gives a card its lowest latency, which is 6 us on the default card.
 
 The latency is for one batch. Any wait behind earlier batches has to be covered by `--interrupt-us`,
 and a queue gives no largest burst. Packet rates, interrupt rates and the ceiling are long-run rates,

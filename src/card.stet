@@ -58,13 +58,16 @@ pub fn Card.handling_us(self, batch: Batch) -> Size {
   @interrupt_us + (batch * @packet_ns).ceil_div(nanos_per_micro)
 }
 
-// At worst, a packet waits for the whole holdoff, and the batch fills just as that ends. Any
-// wait behind earlier batches is left to `interrupt_us`.
+// At worst, a packet waits for the whole holdoff, and the batch fills just as that ends. But a
+// batch of 1 is full as soon as its packet arrives. Any wait behind earlier batches is left to
+// `interrupt_us`.
 pub fn Card.worst_latency_us(self, setting: Setting) -> Size {
   // It's the exact time, rounded up to a whole microsecond.
-  spec exact_ns = (setting.holdoff_us + @interrupt_us) * 1000 + setting.batch * @packet_ns
+  spec held_us = if setting.batch > 1 { setting.holdoff_us } else { 0 }
+  spec exact_ns = (held_us + @interrupt_us) * 1000 + setting.batch * @packet_ns
   claim exact_ns <= result * 1000 < exact_ns + 1000
 
+  if setting.batch == 1 { return @handling_us(1) }
   setting.holdoff_us + @handling_us(setting.batch)
 }
 

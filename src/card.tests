@@ -24,6 +24,11 @@ test "latency is the holdoff, the interrupt and the batch, rounded up" {
   expect sample_card.worst_latency_us(Setting { holdoff_us: 50, batch: 5 }) == 57
 }
 
+test "at a batch of 1, latency leaves out the holdoff" {
+  expect sample_card.worst_latency_us(Setting { holdoff_us: 50, batch: 1 }) == 6
+  expect sample_card.worst_latency_us(Setting { holdoff_us: 50, batch: 2 }) == 56
+}
+
 test "the worst rate counts both the timers and the full batches" {
   load = Load { packet_rate: 120_000, vectors: 2 }
   expect load.worst_rate(Setting { holdoff_us: 100, batch: 10 }) == 20_000 + 10_000

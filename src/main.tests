@@ -87,7 +87,7 @@ test "the last queue is the one left without a vector, in every run" with scenar
     four     200 us   200 us   105 us     30        4        70,160
 
     Unmet  target  best  best alone  why
-    idle   200 us  none       10 us  needs 1 vector
+    idle   200 us  none        8 us  needs 1 vector
 
     Queues: 4 planned, 1 unmet
     Vectors: 10 of 10 reserved, 0 left
@@ -144,7 +144,7 @@ test "each option of the card reaches the plan" with scenarios {
   with_tool(() => {
     output = run_command("--vectors 4 --ceiling 200000 {card}", input: web + "idle,0,50\n").stdout
     expect output.lines()[1].words().list().join(" ") == "web 50 us 28 us 20 us 10 2 170,000"
-    expect output.lines()[2].words().list().join(" ") == "idle 50 us 11 us 7 us 1 1 0"
+    expect output.lines()[2].words().list().join(" ") == "idle 50 us 4 us 7 us 1 1 0"
   })
 }
 
@@ -195,12 +195,12 @@ test "higher priorities reserve first, and the tables stay in file order" with s
     Planned    target   latency  holdoff  batch  vectors  interrupts/s
     web         50 us     50 us    31 us     56        1        45,969
     backup   1,000 us  1,000 us   931 us    256        1         2,243
-    control    500 us      8 us     2 us      1        1           100
+    control    500 us      6 us     2 us      1        1           100
     trading     10 us     10 us     4 us      4        1       312,500
 
     Unmet    target    best  best alone  why
     storage  200 us    none       22 us  needs 32,131 interrupts/s
-    sensor     5 us  126 us        8 us  no setting is that fast
+    sensor     5 us  126 us        6 us  no setting is that fast
 
     Queues: 4 planned, 2 unmet
     Vectors: 4 of 8 reserved, 4 left
@@ -217,13 +217,13 @@ test "with --fallback, targets are stretched until every queue fits" with scenar
   stdout = """
     Planned    target   latency  holdoff  batch  vectors  interrupts/s
     backup   1,000 us  1,000 us   931 us    256        1         2,243
-    control    500 us      8 us     2 us      1        1           100
+    control    500 us      6 us     2 us      1        1           100
 
     Late     target  latency  holdoff  batch  vectors  interrupts/s
     web       50 us    90 us    59 us    104        1        24,480
     storage  200 us   360 us   291 us    256        3        19,645
     trading   10 us    18 us    10 us     12        1       133,334
-    sensor     5 us     8 us     2 us      1        1        20,000
+    sensor     5 us     6 us     2 us      1        1        20,000
 
     Queues: 2 planned, 4 late
     Vectors: 8 of 8 reserved, 0 left
@@ -277,11 +277,11 @@ test "a target that no setting meets is late, with no stretch" with scenarios {
     web         50 us     50 us    31 us     56        1        45,969
     storage    200 us    200 us   135 us    240        3        32,131
     backup   1,000 us  1,000 us   931 us    256        1         2,243
-    control    500 us      8 us     2 us      1        1           100
+    control    500 us      6 us     2 us      1        1           100
     trading     10 us     10 us     4 us      4        1       312,500
 
     Late    target  latency  holdoff  batch  vectors  interrupts/s
-    sensor    5 us     8 us     2 us      1        1        20,000
+    sensor    5 us     6 us     2 us      1        1        20,000
 
     Queues: 5 planned, 1 late
     Vectors: 8 of 9 reserved, 1 left
@@ -308,7 +308,7 @@ test "with --fallback and no late queue, the exit code is 0" with scenarios {
     web         50 us     50 us    31 us     56        1        45,969
     storage    200 us    200 us   135 us    240        3        32,131
     backup   1,000 us  1,000 us   931 us    256        1         2,243
-    control    500 us      8 us     2 us      1        1           100
+    control    500 us      6 us     2 us      1        1           100
 
     Queues: 4 planned, 0 late
     Vectors: 6 of 6 reserved, 0 left
@@ -333,7 +333,7 @@ test "a ceiling that just covers the floors gives a plan" with scenarios {
     Vectors: 3 of 3 reserved, 0 left
     Interrupts/s: 11,974 of 11,974 reserved, 0 left
     Priority 0: stretched to 106,900%
-    Ceiling for no stretch: 1,170,969
+    Ceiling for no stretch: 1,545,969
 
     """
   with_tool(() => {
@@ -378,7 +378,7 @@ test "a queue reserves the vectors that it asks for, even if it's idle" with sce
     web         50 us     50 us    37 us     32        4       129,731
     storage    200 us    200 us   135 us    240        3        32,131
     backup   1,000 us  1,000 us   931 us    256        1         2,243
-    idle       500 us      8 us     2 us      1        2             0
+    idle       500 us      6 us     2 us      1        2             0
 
     Queues: 4 planned, 0 unmet
     Vectors: 10 of 10 reserved, 0 left
@@ -457,7 +457,7 @@ const spread_queues = """
 test "with --fallback, queues are stretched on their own vectors" with scenarios {
   stdout = """
     Planned  target  latency  holdoff  batch  vectors  interrupts/s
-    control  500 us     8 us     2 us      1        1           100
+    control  500 us     6 us     2 us      1        1           100
 
     Late     target  latency  holdoff  batch  vectors  interrupts/s
     web       50 us    65 us    49 us     44        4        97,960

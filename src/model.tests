@@ -28,7 +28,8 @@ fn schedule_at(card: Card, queue: Queue, setting: Setting) -> Schedule {
   Setting { holdoff_us, batch } = setting
   packet_rate = Int(queue.packet_rate)
   vectors = vectors_of(card, queue)
-  latency_us = holdoff_us + card.interrupt_us + divide_up(batch * card.packet_ns, 1000)
+  held_us = if batch == 1 { 0 } else { holdoff_us }
+  latency_us = held_us + card.interrupt_us + divide_up(batch * card.packet_ns, 1000)
   timer_rate = if holdoff_us == 0 {
     packet_rate
   } else {

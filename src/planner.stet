@@ -323,6 +323,9 @@ pub fn plan(card: Card, queues: [Queue], order: Order) -> Plan {
     if result.outcomes[at] is :unmet(_) and queue.load(card).vectors <= result.left.vectors {
       not is_served_at_once(card, queue, result.left.rate)
     }
+  } by {
+    spec at_once = Setting { holdoff_us: card.min_holdoff_us, batch: 1 }
+    prove not (meets_target(card, queue, at_once) and fits(card, queue, at_once, result.left))
   }
 
   // Rule 6: both of its best latencies can be had, and can't be beaten.

@@ -35,7 +35,7 @@ test "a queue that finds no vector has a best latency only if it were alone" {
     outcome is :unmet(unmet)
       and unmet.reason is :short(:vectors, _)
       and unmet.best is none
-      and unmet.best_alone?.latency_us == 8
+      and unmet.best_alone?.latency_us == 6
   })
 }
 
@@ -198,7 +198,7 @@ test "queues that race for either budget never overdraw it" {
     Queue { name: "one vector", packet_rate: 800_000, target_us: 20 },
     Queue { name: "two vectors", packet_rate: 1_500_000, target_us: 25 },
     Queue { name: "quiet", packet_rate: 90_000, target_us: 15 },
-    Queue { name: "too tight", packet_rate: 1000, target_us: 7 },
+    Queue { name: "too tight", packet_rate: 1000, target_us: 5 },
   ]
   check_simulated_plan(card, Share { vectors: each(2, 3, 4), rate: each(300_000, 900_000) }, queues)
 }

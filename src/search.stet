@@ -88,6 +88,14 @@ pub fn fastest_within(card: Card, load: Load, max_rate: Amount) -> Setting? {
     }
   }
 
+  claim every other: Setting {
+    if result is some(found)
+        and other.batch == found.batch
+        and is_within(card, load, other, max_rate) {
+      found.holdoff_us <= other.holdoff_us
+    }
+  }
+
   var best: Setting? = none
   for batch in 1..card.max_batch + 1 {
     invariant every other: Setting {
@@ -113,7 +121,8 @@ pub spec fn meets(card: Card, setting: Setting, target_us: Int) -> Bool {
 }
 
 // Returns a setting with the lowest worst-case rate of all that meet the target. For each batch
-// threshold, that's the longest holdoff that the target leaves time for.
+// threshold, that's the longest holdoff that the target leaves time for. A batch of 1 never waits
+// for its holdoff, so any will do.
 pub fn quietest_meeting(card: Card, load: Load, target_us: Size) -> Setting? {
   claim if result is some(found) { meets(card, found, target_us) }
   claim every other: Setting {
@@ -131,8 +140,10 @@ pub fn quietest_meeting(card: Card, load: Load, target_us: Size) -> Setting? {
     }
 
     spare_us = target_us - card.handling_us(batch)
-    if spare_us < card.min_holdoff_us { continue }
-    setting = Setting { holdoff_us: min(spare_us, card.max_holdoff_us), batch }
+    if spare_us < 0 { continue }
+    holdoff_us = if batch == 1 { card.max_holdoff_us } else { min(spare_us, card.max_holdoff_us) }
+    if holdoff_us < card.min_holdoff_us { continue }
+    setting = Setting { holdoff_us, batch }
     prove every other: Setting {
       if other.batch == batch and meets(card, other, target_us) {
         load.worst_rate(setting) <= load.worst_rate(other)
@@ -171,6 +182,13 @@ pub fn plan_queue(card: Card, load: Load, target_us: Size) -> Setting? {
   claim every other: Setting {
     if result is some(plan) and is_within(card, load, other, load.worst_rate(plan)) {
       card.worst_latency_us(plan) <= card.worst_latency_us(other)
+    }
+  }
+
+  // No shorter holdoff is as quiet with the same batch, which settles the tie at a batch of 1.
+  claim every other: Setting {
+    if result is some(plan) and is_within(card, load, other, load.worst_rate(plan)) {
+      other.batch != plan.batch or plan.holdoff_us <= other.holdoff_us
     }
   }
 

@@ -36,6 +36,12 @@ test "a queue too quiet to gain from a holdoff isn't held back" {
   expect plan_queue(sample_card, load, 500) == Setting { holdoff_us: 2, batch: 1 }
 }
 
+test "at a batch of 1 every holdoff ties, and a queue gets the shortest" {
+  card = Card { ..sample_card, min_holdoff_us: 50, max_batch: each(1, 256) }
+  expect plan_queue(card, card.load(100), each(6, 20, 56, 5000))
+    == Setting { holdoff_us: 50, batch: 1 }
+}
+
 test "a generous target stops at the end of the card's range" {
   load = sample_card.load(257_000)
   expect plan_queue(sample_card, load, 4_294_967_295) == Setting { holdoff_us: 1000, batch: 256 }
@@ -43,8 +49,8 @@ test "a generous target stops at the end of the card's range" {
 
 test "a target is unmet only below the card's lowest latency" {
   load = sample_card.load(800_000)
-  expect plan_queue(sample_card, load, 8) is not none
-  expect plan_queue(sample_card, load, 7) is none
+  expect plan_queue(sample_card, load, 6) is not none
+  expect plan_queue(sample_card, load, 5) is none
 }
 
 test "a plan is as good as trying every setting" (small: SmallCard, packets: u8, target: u8) {

@@ -11,7 +11,7 @@ fn limit_for(target_us: Amount, percent: Percent) -> Size {
 
 test "a limit is rounded down, and is never below the card's lowest latency" {
   expect [100, 101, 102, 180].map(percent => limit_for(50, percent)) == [50, 50, 51, 90]
-  expect [100, 179, 180].map(percent => limit_for(5, percent)) == [8, 8, 9]
+  expect [100, 139, 140].map(percent => limit_for(5, percent)) == [6, 6, 7]
 }
 
 test "a target of 0 counts as 1 us, but only above 100%" {

@@ -66,7 +66,8 @@ expect_rules() {
     /^rx/ && table == "Planned" {
       latency = $4; holdoff = $6; batch = $8
       check(2 <= holdoff && holdoff <= 1000 && 1 <= batch && batch <= 256, "out of range")
-      check(latency == holdoff + 5 + up(batch * 250, 1000) && latency <= $2, "a wrong latency")
+      held = batch == 1 ? 0 : holdoff
+      check(latency == held + 5 + up(batch * 250, 1000) && latency <= $2, "a wrong latency")
       check($9 == up(packets[$1], 1000000), "the wrong number of vectors")
       timer = up($9 * 1000000, holdoff)
       if (timer > packets[$1]) timer = packets[$1]
