@@ -661,6 +661,59 @@ test "with --fallback too, a batch of 1 isn't charged for the holdoff" with scen
   })
 }
 
+test "a target that no setting meets is stretched from the card's lowest latency" with scenarios {
+  target = each(1, 5)
+  input = """
+    name,packet_rate,target_us
+    web,800000,50
+    probe,100000,{target}
+
+    """
+  stdout = """
+    Late   target  latency  holdoff  batch  vectors  interrupts/s
+    web     50 us   158 us   106 us    188        1        13,640
+    probe    {target} us    19 us    13 us      4        1        82,693
+
+    Queues: 0 planned, 2 late
+    Vectors: 2 of 8 reserved, 6 left
+    Interrupts/s: 96,333 of 100,000 reserved, 3,667 left
+    Priority 0: stretched to 317%
+    Ceiling for no stretch: 145,969
+
+    """
+  with_tool(() => {
+    expect run_command("--vectors 8 --ceiling 100000 --fallback", input: input)
+      == CommandResult { exit_code: 1, stdout }
+  })
+}
+
+test "if the card's lowest latency is 0 too, a target of 0 is stretched from 1 us" with scenarios {
+  input = """
+    name,packet_rate,target_us
+    web,800000,50
+    probe,100000,0
+
+    """
+  stdout = """
+    Late   target  latency  holdoff  batch  vectors  interrupts/s
+    web     50 us   550 us   550 us    256        1         4,937
+    probe    0 us    11 us    11 us    253        1        90,946
+
+    Queues: 0 planned, 2 late
+    Vectors: 2 of 8 reserved, 6 left
+    Interrupts/s: 95,883 of 100,000 reserved, 4,117 left
+    Priority 0: stretched to 1,100%
+    Ceiling for no stretch: 123,047
+
+    """
+  with_tool(() => {
+    expect run_command(
+      "--vectors 8 --ceiling 100000 --fallback --interrupt-us 0 --packet-ns 0",
+      input: input,
+    ) == CommandResult { exit_code: 1, stdout }
+  })
+}
+
 fn options_for(card: Card, supply: Share) -> Text {
   "--vectors {supply.vectors} --ceiling {supply.rate} --min-holdoff-us {card.min_holdoff_us}"
     + " --max-holdoff-us {card.max_holdoff_us} --max-batch {card.max_batch}"
