@@ -31,6 +31,8 @@
 15. Headings that differ only in capitals, invisible characters or the spaces around them give the
     same answer.
 16. No queue is unmet or late if a batch of 1 meets its target with what it holds plus what's left.
+17. Changing a target that's below the card's lowest latency to another such target changes no queue's
+    setting.
 
 Rules 4 to 6 concern runs without `--fallback`, since no queue is unmet with it. In rules 5, 6, 10, 11
 and 16, a queue is never on fewer vectors than it asks for.

@@ -101,3 +101,21 @@ test "a queue's target never changes a higher priority's settings" (
     }
   }
 }
+
+test "changing one impossible target to another changes no queue's setting" (
+  small: SmallCard,
+  squeeze: Squeeze,
+  which: u8,
+) {
+  card = small.card()
+  var queues = squeeze.queues(card)
+  if queues.is_empty() { return }
+  changed = Int(which) % queues.size
+  queues[changed].target_us = 0
+  supply = squeeze.supply(card)
+  before = plan(card, queues, supply) catch _ { return }
+  for target_us in 1..card.lowest_latency_us() {
+    queues[changed].target_us = target_us
+    expect plan(card, queues, supply) == before
+  }
+}

@@ -126,3 +126,34 @@ pub fn least_that_fits(card: Card, queues: [Queue], room: Int) -> Percent {
 
   high
 }
+
+// The two differ at most in a target that's below the card's lowest latency in both.
+spec fn are_alike(card: Card, one: Queue, other: Queue) -> Bool {
+  other == Queue { ..one, target_us: other.target_us }
+    and (one.target_us == other.target_us
+      or max(one.target_us, other.target_us) < card.lowest_latency_us())
+}
+
+// Rule 17 of NOTES.md: how far a target is out of reach changes neither its priority's stretch nor
+// any queue's schedule at a stretch.
+pub proof fn impossible_targets_are_alike(card: Card, queues: [Queue], others: [Queue], room: Int) {
+  require queues.size == others.size
+  require every at, queue in queues { are_alike(card, queue, others[at]) }
+  require queues.sum(queue => floor_rate(card, queue)) <= room
+  require others.sum(queue => floor_rate(card, queue)) <= room
+
+  claim least_that_fits(card, queues, room) == least_that_fits(card, others, room)
+  claim every at, queue in queues {
+    every percent: Percent {
+      schedule_at(card, queue, percent) == schedule_at(card, others[at], percent)
+    }
+  }
+
+  prove every percent: Percent {
+    total_at(card, queues, percent) == total_at(card, others, percent)
+  } by {
+    prove every at, queue in queues {
+      rate_at(card, queue, percent) == rate_at(card, others[at], percent)
+    }
+  }
+}
