@@ -79,13 +79,13 @@ until they all fit. It can't be given with `--first-come`.
 2. **Stretch.** Each priority then has its turn, highest first. Its room is the ceiling, less what
    higher priorities got, less the floors of lower ones. Its stretch is the least whole percentage,
    from 100 up, at which its queues fit that room together. Each queue is planned for its target times
-   that percentage, rounded down, but never below the card's lowest latency. Above 100%, a target of 0
-   counts as 1 us.
+   that percentage, rounded down. A target below the card's lowest latency counts as that latency
+   before it's stretched. If both are 0, it counts as 1 us above 100%.
 3. **Leftovers.** Before the next priority, each of this one's late queues, in file order, changes to
    the setting for its own target, if there is one and the extra interrupts still fit the room.
 
-A queue is late if its worst-case latency is above its own target, and otherwise it's planned. With
-`--fallback`, the example prints:
+A row shows the queue's own target, even if no setting meets it. A queue is late if its worst-case
+latency is above that, and otherwise it's planned. With `--fallback`, the example prints:
 
     Planned    target   latency  holdoff  batch  vectors  interrupts/s
     backup   1,000 us  1,000 us   931 us    256        1         2,243

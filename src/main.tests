@@ -332,7 +332,7 @@ test "a ceiling that just covers the floors gives a plan" with scenarios {
     Queues: 0 planned, 2 late
     Vectors: 3 of 3 reserved, 0 left
     Interrupts/s: 11,974 of 11,974 reserved, 0 left
-    Priority 0: stretched to 106,900%
+    Priority 0: stretched to 17,817%
     Ceiling for no stretch: 1,545,969
 
     """

@@ -119,8 +119,10 @@ fn menu_for(card: Card, queue: Queue) -> Menu {
 fn Menu.floor(self) -> Share { @schedules[0].share }
 
 fn Menu.choice_at(self, percent: Int) -> Schedule {
-  target_us = if @queue.target_us == 0 and percent > 100 { 1 } else { @queue.target_us }
-  limit_us = max(target_us * percent / 100, @lowest_latency_us)
+  var target_us: Int = @queue.target_us
+  if target_us < @lowest_latency_us { target_us = @lowest_latency_us }
+  if target_us == 0 and percent > 100 { target_us = 1 }
+  limit_us = target_us * percent / 100
   @schedules.first_where(schedule => schedule.latency_us <= limit_us) else panic("no setting")
 }
 

@@ -19,22 +19,25 @@ pub fn floor_rate(card: Card, queue: Queue) -> Amount {
 
 // The card accepts the setting, and its latency is within the queue's limit at this stretch.
 pub spec fn is_allowed(card: Card, queue: Queue, percent: Int, setting: Setting) -> Bool {
-  target_us = if queue.target_us == 0 and percent > 100 { 1 } else { queue.target_us }
-  search.meets(card, setting, max(target_us * percent / 100, card.lowest_latency_us()))
+  reachable_us = max(queue.target_us, card.lowest_latency_us())
+  target_us = if reachable_us == 0 and percent > 100 { 1 } else { reachable_us }
+  search.meets(card, setting, target_us * percent / 100)
 }
 
-// Returns the latency that a queue is allowed at this stretch. Every setting meets the card's
-// highest latency, so the limit stops there, which keeps it within 64 bits.
+// Returns the latency that a queue is allowed at this stretch. A target that no setting meets is
+// stretched from the card's lowest latency, or it would take its peers much further than it needs.
+// Every setting meets the card's highest latency, so the limit stops there, within 64 bits.
 fn limit_us(card: Card, queue: Queue, percent: Percent) -> Size {
   claim result >= card.lowest_latency_us()
   claim every setting: Setting {
     search.meets(card, setting, result) == is_allowed(card, queue, percent, setting)
   }
 
-  target_us = if percent > 100 { max(queue.target_us, 1) } else { queue.target_us }
+  reachable_us = max(queue.target_us, card.lowest_latency_us())
+  target_us = if percent > 100 { max(reachable_us, 1) } else { reachable_us }
   stretched_us = i128(target_us) * percent / 100
   if stretched_us >= card.highest_latency_us() { return card.highest_latency_us() }
-  max(Int(stretched_us), card.lowest_latency_us())
+  Int(stretched_us)
 }
 
 // Returns the schedule that a queue would choose if its limit were its target.

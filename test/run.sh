@@ -206,12 +206,17 @@ expect_line 'Vectors: 4,294,967,295 of 4,294,967,295 reserved, 0 left'
 expect_exit 4 widest.csv --vectors $most --ceiling $most --fallback
 grep -qF 'at least 34,359,738,360 vectors and 8,000,000 interrupts/s' err
 
-# On the slowest card, a target of 0 is stretched to hours, and the largest target with it.
+# On the slowest card, a target of 0 is stretched to hours, and the largest target with it. If the
+# card's lowest latency is 0, that's from 1 us.
 printf 'name,packet_rate,target_us,priority\na,2147450880,0,%s\nb,0,%s,%s\n' $most $most $most \
   > slowest.csv
 expect_exit 1 slowest.csv --vectors $most --ceiling 532754 --min-holdoff-us $most \
   --max-holdoff-us $most --max-batch 65535 --interrupt-us $most --packet-ns 1000000000 --fallback
-expect_line 'Priority 4,294,967,295: stretched to 7,412,393,459,000%'
+expect_line 'Priority 4,294,967,295: stretched to 1,726%'
+expect_exit 1 slowest.csv --vectors $most --ceiling 532754 --min-holdoff-us $most \
+  --max-holdoff-us $most --max-batch 65535 --interrupt-us 0 --packet-ns 0 --vector-packet-rate 1 \
+  --fallback
+expect_line 'Priority 4,294,967,295: stretched to 429,496,729,500%'
 
 # A long cell changes nothing else in the plan, wherever it is, and isn't paid for again by each
 # queue, which would take minutes or gigabytes.
