@@ -256,3 +256,22 @@ test "in listed order, a queue's target never changes a higher priority's settin
     }
   }
 }
+
+test "in listed order, changing one impossible target to another changes nothing" (
+  small: SmallCard,
+  contest: Contest,
+  which: u8,
+) {
+  card = small.card()
+  supply = contest.supply(card)
+  var queues = contest.queues(card)
+  if queues.is_empty() { return }
+  changed = Int(which) % queues.size
+  queues[changed].target_us = 0
+  before = with Budget = Ledger.new(supply) { plan(card, queues, :as_listed) }
+  for target_us in 1..card.lowest_latency_us() {
+    queues[changed].target_us = target_us
+    after = with Budget = Ledger.new(supply) { plan(card, queues, :as_listed) }
+    expect after == before
+  }
+}
