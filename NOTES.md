@@ -1,11 +1,7 @@
 # Notes
 
 ## Open questions about the spec
-1. What should happen to a queue that asks for fewer vectors than its packets need, such as 1 for
-   2,400,000 packets a second on the default card? The ticket for the `vectors` column spreads it over
-   that many, which rule 7 forbids. For now it's spread over the fewest that keep up, here 3, and a
-   line on standard error says so. Refusing the list, or calling the queue unmet, would keep rule 7
-   too, but would withhold a plan that exists (rules 5 and 10).
+None.
 
 ## Rules that must always hold
 1. The plan never uses more vectors than my card has.
@@ -33,6 +29,8 @@
 16. No queue is unmet or late if a batch of 1 meets its target with what it holds plus what's left.
 17. Changing a target that's below the card's lowest latency to another such target changes no queue's
     setting.
+18. A queue that asks for too few vectors gets the fewest that keep up, with a warning and no change to
+    the exit code.
 
 Rules 4 to 6 concern runs without `--fallback`, since no queue is unmet with it. In rules 5, 6, 10, 11
 and 16, a queue is never on fewer vectors than it asks for.
@@ -44,11 +42,12 @@ and 16, a queue is never on fewer vectors than it asks for.
 - A stretch, a stretched limit, the totals of a list that doesn't fit and the ceiling for no stretch
   may be larger than that. They're exact, even where no option could be set so high.
 - A packet rate is the most that a queue receives in the long run, in bursts of any shape.
+- A vector may be busy all the time, which gets no warning.
 - Queues never share a vector. A queue only takes more vectors than its packets need if it asks for
   them, and then it reserves them all or none, even if it's idle.
 - The planner doesn't look for the largest set of queues that fits, so one busy queue can shut out
   many quiet ones. A queue after an unmet one is still planned if it fits, even if its priority is
-  lower.
+  lower, and may take the vectors that the unmet one would have needed.
 - Of two settings with the same interrupt rate and latency, a queue gets the smaller batch. If
   that ties too, it gets the shorter holdoff.
 - Queue names can't be blank or repeated, going by how they're printed. Invisible characters, the
@@ -59,7 +58,8 @@ and 16, a queue is never on fewer vectors than it asks for.
 - The spaces and invisible characters around a heading may be inside or outside its quotes. The marks
   that override or embed a direction of text are invisible in a heading, which is never printed,
   though in a name they print as U+FFFD.
-- A line ends with LF or CR LF. A CR by itself is part of a quoted cell, and is refused in any other.
+- A line ends with LF or CR LF. The last needs no line end, and gets no warning. A CR by itself is part
+  of a quoted cell, and is refused in any other.
 - One bad row refuses the whole file, and nothing is planned. A row of just commas is a bad row.
   A header with no rows is an empty plan.
 - Each table lists its queues in the order of the file. A name that's wider than 80 columns is

@@ -44,6 +44,12 @@ earlier in the file win, so the same list and options always give the same plan.
 that default. With `--first-come`, the queues of each priority race and those that reserve first win,
 so two runs may differ. Giving both is refused. The tables are always in the order of the file.
 
+**A higher ceiling can make an on-time queue late or unmet,** with or without `--fallback`, because
+another queue may then get a faster setting, and leave less for the rest. With `--fallback`, the
+example's `storage` is on time at a ceiling of 225,000, and late at 230,000. So plan again whenever the
+ceiling changes. A higher priority protects a queue from lower ones, which only get what it leaves,
+apart from their vectors and floors with `--fallback`.
+
 It exits with 0 if every queue is planned, 1 if any is unmet or late, 2 for bad options or input, 3 if
 the plan couldn't be written, and 4 if `--fallback` has no plan. If its reader goes away, as with
 `| head`, it ends quietly with 141.
@@ -105,6 +111,9 @@ latency is above that, and otherwise it's planned. With `--fallback`, the exampl
 
 Late queues reserve what their rows show. Each priority that was stretched above 100% has a line, and
 if there is any, the last line gives the sum of all queues' rates at 100%.
+
+Only the default card has a promised time, which is under a second for 2,048 queues. With the largest
+batches and holdoffs, `--fallback` can take minutes.
 
 ## The card
 A vector interrupts when its oldest packet has waited for the holdoff, or as soon as a batch of

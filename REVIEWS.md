@@ -1,4 +1,6 @@
 # Reviews
+The owner has settled all nine questions below. Questions 1, 6 and 7 were faults, and are fixed. The
+rest stand as they were, and README.md and NOTES.md give today's rules.
 
 ## 2027-01-07, after the `vectors` column
 **No bug found.**
@@ -61,7 +63,7 @@ Each of these was seen, and none breaks a written rule. Unless others are given,
 - 2,048 queues on the default card, on a single core, which took at most 0.14 s.
 
 ### For the owner to decide
-The five questions above are still open. These were seen too, and each follows the rules as they're
+The five questions above were still open. These were seen too, and each follows the rules as they're
 written. The options are again `--vectors 8 --ceiling 200000`, unless others are given.
 
 6. **Should a batch of 1 be charged for the holdoff?** README.md says that a vector interrupts as soon
