@@ -169,23 +169,29 @@ vectors.
 - There's a plan unless the queues' vectors or floors don't fit, and then the message's two totals are
   right. No other settings or numbers of vectors would fit either, short of giving a queue fewer than
   it asks for.
-- A queue is only late if no setting meets its target with what it holds plus what's left. How late it
-  is, and that higher priorities are served first, are only tested.
+- A queue is only late if no setting meets its target with what it holds plus what's left, not even a
+  batch of 1, which waits for no holdoff. How late it is, and that higher priorities are served first,
+  are only tested.
 - For a queue that's on time, no setting that meets its target has a lower rate, and none at that rate
   is faster.
 - The ceiling for no stretch is the sum of all queues' rates at 100%.
 
 **Proved of the parts:**
 - A list that's accepted gives as many queues as it has lines below the header that aren't blank.
-- The searches for a setting always end, and never overflow.
+- The searches for a setting always end, and never overflow. They give the shortest holdoff that's as
+  quiet with the same batch.
 - In the long run, no traffic raises more interrupts than a queue's worst-case rate. That rate isn't
   padded: it's at most 2 a second above what the queue's timers and packet rate allow.
 - A reservation records the queue's whole share if it fits what's left, and otherwise nothing. No
   other code records a share, and none is given back.
 - The setting that's found for a stretched target meets it with the fewest interrupts, and none at
-  that rate is faster. A target below the card's lowest latency counts as that latency.
+  that rate is faster. A target below the card's lowest latency counts as that latency before it's
+  stretched.
 - Given some queues and a room that their floors fit, the search for a stretch finds the least
   percentage at which they fit it.
+- Changing a target that's below the card's lowest latency to another such target changes neither that
+  percentage nor any queue's setting at a given stretch. That the whole plan stays the same is only
+  tested.
 
 **Checked on every call.** Without `--fallback`, the cores share one record of what's reserved, which the
 proofs can't follow. So the program checks these rules as it runs, and if one is broken, it stops and
@@ -195,7 +201,7 @@ prints no plan:
 - The planned queues' vectors and rates, plus what's left, add up to the supply and the ceiling. So
   a plan never exceeds either.
 - A queue that was refused still doesn't fit once planning has ended. Given that, it's proved that
-  no setting meets an unmet queue's target with what's left.
+  no setting meets an unmet queue's target with what's left, not even a batch of 1.
 
 **Only tested:**
 - That queues which race never trip those checks. Simulations try many orders, and check both
@@ -209,6 +215,8 @@ prints no plan:
   compared with the plain planner's, which tries every percentage too.
 - That changing a queue's target never changes the setting of a queue of higher priority. Drawn lists
   are planned before and after such a change, with and without `--fallback`.
+- That changing one impossible target to another changes no queue's setting. Drawn lists are planned
+  with every such target for one queue, with and without `--fallback`.
 - That a column of empty `vectors` cells gives the same answer as no such column, and that just the
   queues that ask for too few vectors get a warning.
 - That 2,048 queues on the default card take under a second. A script times them with 1 to 2,048
@@ -216,6 +224,8 @@ prints no plan:
 - That the card's options and the two budgets reach the plan, that it's printed faithfully, and the
   exit code. The command's output is compared with the plain planner's too.
 - That packets can really arrive so as to reach the worst-case rate, which one example shows.
+- That the latency formula fits the card as it's described. Packets are played through a vector on drawn
+  cards. None is slower than the formula, and with any holdoff above 0, some are that slow.
 - That queues are planned in parallel with `--first-come`. A release needs a simulated run in which
   a later queue wins. In the default order and with `--fallback`, no plan can show it, so it has
   only been timed by hand. With `--first-come` or `--fallback`, the cores share one priority's queues
