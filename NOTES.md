@@ -4,36 +4,32 @@
 None.
 
 ## Rules that must always hold
-1. The plan never uses more vectors than my card has.
-2. The queues' worst-case interrupt rates never add up to more than my host's ceiling.
-3. A planned or late queue has settings that my card accepts. A planned queue's worst-case latency
+1. A plan never uses more vectors than my card has, and its queues' worst-case interrupt rates never
+   add up to more than my host's ceiling.
+2. A planned or late queue has a setting that my card accepts. A planned queue's worst-case latency
    meets its target.
-4. A queue that fails its reservation holds nothing.
-5. A queue is only reported as unmet if no setting meets its target with what's left.
-6. The best latency reported for an unmet queue can be had, and can't be beaten.
-7. A planned or late queue's vectors are never given more packets a second than they can carry and
-   handle.
-8. Every line below the header that isn't blank is exactly one queue in the plan, or the whole list
-   is refused.
+3. A planned or late queue's vectors are never given more packets a second than they can carry and
+   handle. So one that asks for too few gets the fewest that keep up, with a warning and no change to
+   the exit code.
+4. A planned or late queue's row gives the true worst-case interrupt rate on the vectors that the row
+   shows, and the queue reserves exactly those vectors and that rate.
+5. A queue that fails its reservation holds nothing.
+6. A queue is only unmet or late if no setting meets its target with what it holds plus what's left,
+   not even a batch of 1.
+7. The best latency reported for an unmet queue can be had, and can't be beaten.
+8. With `--fallback`, every queue gets a setting, so none is unmet. There's no plan only if no
+   settings that my card accepts stay within both budgets together.
 9. Without `--first-come`, the same list and options always give the same plan.
-10. With `--fallback`, every queue gets a setting that my card accepts, and together they stay within
-    both budgets. There's no plan only if no such settings exist.
-11. A queue is only late if no setting meets its target with what it holds plus what's left.
-12. Without `--first-come`, changing a queue's target never changes the setting of a queue of higher
+10. Without `--first-come`, changing a queue's target never changes the setting of a queue of higher
     priority.
-13. A planned or late queue's row gives the true worst-case interrupt rate on the vectors that the row
-    shows, and the queue reserves exactly those vectors and that rate.
-14. A column of empty `vectors` cells gives the same answer as no such column.
-15. Headings that differ only in capitals, invisible characters or the spaces around them give the
-    same answer.
-16. No queue is unmet or late if a batch of 1 meets its target with what it holds plus what's left.
-17. Changing a target that's below the card's lowest latency to another such target changes no queue's
+11. Changing a target that's below the card's lowest latency to another such target changes no queue's
     setting.
-18. A queue that asks for too few vectors gets the fewest that keep up, with a warning and no change to
-    the exit code.
+12. Every line below the header that isn't blank is exactly one queue in the plan, or the whole list
+    is refused.
+13. Headings that differ only in capitals, invisible characters or the spaces around them give the
+    same answer.
 
-Rules 4 to 6 concern runs without `--fallback`, since no queue is unmet with it. In rules 5, 6, 10, 11
-and 16, a queue is never on fewer vectors than it asks for.
+In rules 6 to 8, a queue is never on fewer vectors than it asks for.
 
 ## Other rules
 - Every number that's given is whole, from 0 to 4,294,967,295, as in the card's 32-bit registers. A

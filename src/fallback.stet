@@ -107,13 +107,13 @@ pub fn plan(card: Card, queues: [Queue], supply: Share) -> Plan {
     result.schedules.size == queues.size and result.supply == supply
   }
 
-  // Rules 1, 2 and 10 of NOTES.md: what the queues hold and what's left add up to the supply.
+  // Rule 1 of NOTES.md: what the queues hold and what's left add up to the supply.
   claim if succeeds {
     result.schedules.sum(schedule => schedule.share.vectors) + result.left.vectors == supply.vectors
       and total_rate(result.schedules) + result.left.rate == supply.rate
   }
 
-  // Rules 3, 7 and 11.
+  // Rules 2, 3 and 6.
   claim if succeeds {
     every at, queue in queues {
       is_settled(card, queue, result.schedules[at], result.left.rate)
@@ -121,7 +121,7 @@ pub fn plan(card: Card, queues: [Queue], supply: Share) -> Plan {
     }
   }
 
-  // Rule 16: no queue is late that a batch of 1 would serve with what it holds plus what's left.
+  // Rule 6: no queue is late that a batch of 1 would serve with what it holds plus what's left.
   claim if succeeds {
     every at, queue in queues {
       if is_late(queue, result.schedules[at]) {
@@ -134,7 +134,7 @@ pub fn plan(card: Card, queues: [Queue], supply: Share) -> Plan {
     }
   }
 
-  // Rule 13: each queue is on the right vectors, and its rate is for those.
+  // Rule 4: each queue is on the right vectors, and its rate is for those.
   claim if succeeds {
     every at, queue in queues {
       planner.is_spread_over(card, queue, result.schedules[at].share.vectors)
@@ -210,7 +210,7 @@ proof fn more_vectors_are_louder(load: Load, vectors: Amount, setting: Setting) 
   claim load.worst_rate(setting) <= Load { ..load, vectors }.worst_rate(setting)
 }
 
-// Rule 10: if there's any way to set every queue within both budgets, there's a plan.
+// Rule 8 of NOTES.md: if there's any way to set every queue within both budgets, there's a plan.
 pub proof fn no_plan_is_missed(card: Card, queues: [Queue], supply: Share, others: [Schedule]) {
   require others.size == queues.size
   require every at, queue in queues { is_workable(card, queue, others[at]) }

@@ -24,7 +24,7 @@ pub spec fn is_spread_over(card: Card, queue: Queue, vectors: Int) -> Bool {
     and every fewer in 1..vectors { not card.keeps_up(queue.packet_rate, fewer) }
 }
 
-// Spreads the queue over the vectors that it asks for, but never over too few to keep up (rule 7 of
+// Spreads the queue over the vectors that it asks for, but never over too few to keep up (rule 3 of
 // NOTES.md).
 pub fn Queue.load(self, card: Card) -> Load {
   claim result.packet_rate == @packet_rate and is_spread_over(card, self, result.vectors)
@@ -300,16 +300,16 @@ fn outcome(card: Card, queue: Queue, attempt: Attempt, supply: Share, left: Shar
 pub fn plan(card: Card, queues: [Queue], order: Order) -> Plan {
   claim result.outcomes.size == queues.size
 
-  // Rules 1 and 2 of NOTES.md, which follow from Plan's check, and keep it from being dropped.
+  // Rule 1 of NOTES.md. These follow from Plan's check, and keep it from being dropped.
   claim result.outcomes.sum(outcome => outcome.share().vectors) <= result.supply.vectors
   claim result.outcomes.sum(outcome => outcome.share().rate) <= result.supply.rate
 
-  // Rule 3: a planned queue meets its own target, and its row gives that setting's true cost.
+  // Rule 2: a planned queue meets its own target, and its row gives that setting's true cost.
   claim every at, queue in queues {
     if result.outcomes[at] is :planned(schedule) { is_cheapest(card, queue, schedule) }
   }
 
-  // Rule 5: no setting would give an unmet queue its target from what's left.
+  // Rule 6: no setting would give an unmet queue its target from what's left.
   claim every at, queue in queues {
     if result.outcomes[at] is :unmet(_) {
       every setting: Setting {
@@ -318,7 +318,7 @@ pub fn plan(card: Card, queues: [Queue], order: Order) -> Plan {
     }
   }
 
-  // Rule 16: in particular, a batch of 1 wouldn't.
+  // In particular, a batch of 1 wouldn't.
   claim every at, queue in queues {
     if result.outcomes[at] is :unmet(_) and queue.load(card).vectors <= result.left.vectors {
       not is_served_at_once(card, queue, result.left.rate)
@@ -328,7 +328,7 @@ pub fn plan(card: Card, queues: [Queue], order: Order) -> Plan {
     prove not (meets_target(card, queue, at_once) and fits(card, queue, at_once, result.left))
   }
 
-  // Rule 6: both of its best latencies can be had, and can't be beaten.
+  // Rule 7: both of its best latencies can be had, and can't be beaten.
   claim every at, queue in queues {
     if result.outcomes[at] is :unmet(unmet) {
       is_fastest(card, queue, result.left, unmet.best)
@@ -336,14 +336,14 @@ pub fn plan(card: Card, queues: [Queue], order: Order) -> Plan {
     }
   }
 
-  // Rule 7: no vector of a planned queue gets more packets than it can carry and handle.
+  // Rule 3: no vector of a planned queue gets more packets than it can carry and handle.
   claim every at, queue in queues {
     if result.outcomes[at] is :planned(schedule) {
       card.keeps_up(queue.packet_rate, schedule.share.vectors)
     }
   }
 
-  // Rule 13: a planned queue is on the right vectors, and its rate is for those.
+  // Rule 4: a planned queue is on the right vectors, and its rate is for those.
   claim every at, queue in queues {
     if result.outcomes[at] is :planned(schedule) {
       is_spread_over(card, queue, schedule.share.vectors) and has_true_rate(queue, schedule)
@@ -367,7 +367,7 @@ pub fn plan(card: Card, queues: [Queue], order: Order) -> Plan {
     if outcome is :planned(schedule) { Budget.hold(at, schedule.share) called }
   }
 
-  // Rule 4: those are all the charges, so none is for an unmet queue.
+  // Rule 5: those are all the charges, so none is for an unmet queue.
   claim Budget.hold.calls.size == result.outcomes.count(outcome => outcome is :planned(_))
 
   claim if order is :as_listed { reserve_in_order called }

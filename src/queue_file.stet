@@ -72,7 +72,7 @@ fn read_line(edit reader: csv.LineReader, line: Str) -> csv.LineResult {
 }
 
 pub fn parse(contents: [u8]) -> List<Queue> {
-  // Rule 8 of NOTES.md: there's a queue for each line that isn't blank, apart from the header.
+  // Rule 12 of NOTES.md: there's a queue for each line that isn't blank, apart from the header.
   claim if succeeds {
     contents.utf8() is some(list)
       and result.size == list.lines().count(line => not line.is_blank()) - 1

@@ -137,7 +137,7 @@ spec fn are_alike(card: Card, one: Queue, other: Queue) -> Bool {
       or max(one.target_us, other.target_us) < card.lowest_latency_us())
 }
 
-// Rule 17 of NOTES.md: how far a target is out of reach changes neither its priority's stretch nor
+// Rule 11 of NOTES.md: how far a target is out of reach changes neither its priority's stretch nor
 // any queue's schedule at a stretch.
 pub proof fn impossible_targets_are_alike(card: Card, queues: [Queue], others: [Queue], room: Int) {
   require queues.size == others.size
