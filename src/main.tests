@@ -17,20 +17,37 @@ const web_planned = """
 
   """
 
+with scenarios
+
+// Plays a scene on a new machine, which has the file web.csv.
 fn with_tool(scene: fn()) {
   scenarios.run(main, autostart: false, files: [("web.csv", web)], scene)
 }
 
-test "the queues come from a file or from standard input" with scenarios {
-  with_tool(() => {
-    planned = CommandResult { stdout: web_planned }
-    expect run_command("web.csv --vectors 4 --ceiling 50000") == planned
-    expect run_command("--vectors 4 --ceiling 50000", input: web) == planned
-    expect run_command("- --vectors 4 --ceiling 50000", input: web) == planned
-  })
+fn run_tool(arguments: Str, input: [u8] = []) -> CommandResult {
+  var result = CommandResult {}
+  with_tool(() => { result = run_command(arguments, input: input) })
+  result
 }
 
-test "an unmet queue is reported, and the exit code is 1" with scenarios {
+// The test that calls this is repeated, with the tool's cores taking their steps in many orders.
+fn run_in_any_order(arguments: Str, input: [u8]) -> CommandResult {
+  var result = CommandResult {}
+  with_tool(() => {
+    result = simulate(only: [], () => run_command(arguments, input: input))
+  })
+
+  result
+}
+
+test "the queues come from a file or from standard input" {
+  planned = CommandResult { stdout: web_planned }
+  expect run_tool("web.csv --vectors 4 --ceiling 50000") == planned
+  expect run_tool("--vectors 4 --ceiling 50000", web) == planned
+  expect run_tool("- --vectors 4 --ceiling 50000", web) == planned
+}
+
+test "an unmet queue is reported, and the exit code is 1" {
   stdout = """
     Unmet  target   best  best alone  why
     web     50 us  51 us       51 us  needs 45,969 interrupts/s
@@ -40,16 +57,13 @@ test "an unmet queue is reported, and the exit code is 1" with scenarios {
     Interrupts/s: 0 of 45,968 reserved, 45,968 left
 
     """
-  with_tool(() => {
-    expect run_command("web.csv --vectors 4 --ceiling 45968")
-      == CommandResult { exit_code: 1, stdout }
-  })
+  expect run_tool("web.csv --vectors 4 --ceiling 45968") == CommandResult { exit_code: 1, stdout }
 }
 
 const example_queues: [u8] = embed "../examples/queues.csv"
 const example_plan: [u8] = embed "../examples/plan.txt"
 
-test "the README's example prints the same plan in either order" with scenarios {
+test "the README's example prints the same plan in either order" {
   with_tool(() => {
     scenarios.write_file("queues.csv", example_queues)
     order = each("", " --in-order", " --first-come")
@@ -61,7 +75,7 @@ test "the README's example prints the same plan in either order" with scenarios 
 const tight_queues: [u8] = embed "../examples/tight.csv"
 const tight_plan: [u8] = embed "../examples/tight_plan.txt"
 
-test "64 queues under a tight ceiling have just one plan" with scenarios {
+test "64 queues under a tight ceiling have just one plan" {
   with_tool(() => {
     scenarios.write_file("tight.csv", tight_queues)
     expect run_command("tight.csv --vectors 128 --ceiling 700000")
@@ -69,7 +83,7 @@ test "64 queues under a tight ceiling have just one plan" with scenarios {
   })
 }
 
-test "the last queue is the one left without a vector, in every run" with scenarios {
+test "the last queue is the one left without a vector, in every run" {
   input = """
     name,packet_rate,target_us
     full,333333,200
@@ -94,31 +108,21 @@ test "the last queue is the one left without a vector, in every run" with scenar
     Interrupts/s: 180,210 of 1,000,000 reserved, 819,790 left
 
     """
-  with_tool(() => {
-    result = simulate(only: [], () => {
-      run_command("--vectors 10 --ceiling 1000000 --packet-ns 3000", input: input)
-    })
-
-    expect result == CommandResult { exit_code: 1, stdout }
-  })
+  expect run_in_any_order("--vectors 10 --ceiling 1000000 --packet-ns 3000", input)
+    == CommandResult { exit_code: 1, stdout }
 }
 
-test "with --first-come, the queues race, so a later one can win" with scenarios {
-  with_tool(() => {
-    result = simulate(only: [], () => {
-      run_command("--vectors 1 --ceiling 200000 --first-come", input: web + "later,800000,50\n")
-    })
-
-    expect result.exit_code == 1 and result.stdout.contains("Queues: 1 planned, 1 unmet\n")
-    sim.need_for_release(
-      "a run of --first-come in which the later queue wins",
-      "--first-come doesn't seem to start a race",
-      unless: result.stdout.lines()[1].starts_with("later "),
-    )
-  })
+test "with --first-come, the queues race, so a later one can win" {
+  result = run_in_any_order("--vectors 1 --ceiling 200000 --first-come", web + "later,800000,50\n")
+  expect result.exit_code == 1 and result.stdout.contains("Queues: 1 planned, 1 unmet\n")
+  sim.need_for_release(
+    "a run of --first-come in which the later queue wins",
+    "--first-come doesn't seem to start a race",
+    unless: result.stdout.lines()[1].starts_with("later "),
+  )
 }
 
-test "--first-come plans a list with quoted cells, whose packets take no time" with scenarios {
+test "--first-come plans a list with quoted cells, whose packets take no time" {
   input = "name,packet_rate,target_us,note\n"
     + `"web, front",800000,50,"rack 19"""`
     + "\nstorage,2400000,200,disks\n"
@@ -132,23 +136,19 @@ test "--first-come plans a list with quoted cells, whose packets take no time" w
     Interrupts/s: 49,962 of 200,000 reserved, 150,038 left
 
     """
-  with_tool(() => {
-    expect run_command("--vectors 8 --ceiling 200000 --first-come --packet-ns 0", input: input)
-      == CommandResult { stdout }
-  })
+  expect run_tool("--vectors 8 --ceiling 200000 --first-come --packet-ns 0", input)
+    == CommandResult { stdout }
 }
 
-test "each option of the card reaches the plan" with scenarios {
+test "each option of the card reaches the plan" {
   card = "--min-holdoff-us 7 --max-holdoff-us 20 --max-batch 10 --vector-packet-rate 400000"
     + " --interrupt-us 3 --packet-ns 500"
-  with_tool(() => {
-    output = run_command("--vectors 4 --ceiling 200000 {card}", input: web + "idle,0,50\n").stdout
-    expect output.lines()[1].words().list().join(" ") == "web 50 us 28 us 20 us 10 2 170,000"
-    expect output.lines()[2].words().list().join(" ") == "idle 50 us 4 us 7 us 1 1 0"
-  })
+  output = run_tool("--vectors 4 --ceiling 200000 {card}", web + "idle,0,50\n").stdout
+  expect output.lines()[1].words().list().join(" ") == "web 50 us 28 us 20 us 10 2 170,000"
+  expect output.lines()[2].words().list().join(" ") == "idle 50 us 4 us 7 us 1 1 0"
 }
 
-test "a queue is unmet if its one vector couldn't keep up" with scenarios {
+test "a queue is unmet if its one vector couldn't keep up" {
   stdout = """
     Unmet  target  best  best alone  why
     web     50 us  none        none  needs 2 vectors
@@ -158,13 +158,11 @@ test "a queue is unmet if its one vector couldn't keep up" with scenarios {
     Interrupts/s: 0 of 200,000 reserved, 200,000 left
 
     """
-  with_tool(() => {
-    expect run_command("web.csv --vectors 1 --ceiling 200000 --packet-ns 2000")
-      == CommandResult { exit_code: 1, stdout }
-  })
+  expect run_tool("web.csv --vectors 1 --ceiling 200000 --packet-ns 2000")
+    == CommandResult { exit_code: 1, stdout }
 }
 
-test "a queue is planned on as many vectors as it takes to keep up" with scenarios {
+test "a queue is planned on as many vectors as it takes to keep up" {
   stdout = """
     Planned  target  latency  holdoff  batch  vectors  interrupts/s
     web       50 us    50 us    23 us     11        2       151,780
@@ -174,13 +172,11 @@ test "a queue is planned on as many vectors as it takes to keep up" with scenari
     Interrupts/s: 151,780 of 200,000 reserved, 48,220 left
 
     """
-  with_tool(() => {
-    expect run_command("web.csv --vectors 8 --ceiling 200000 --packet-ns 2000 --in-order")
-      == CommandResult { stdout }
-  })
+  expect run_tool("web.csv --vectors 8 --ceiling 200000 --packet-ns 2000 --in-order")
+    == CommandResult { stdout }
 }
 
-test "higher priorities reserve first, and the tables stay in file order" with scenarios {
+test "higher priorities reserve first, and the tables stay in file order" {
   input = """
     name,packet_rate,target_us,priority
     web,800000,50,1
@@ -207,13 +203,11 @@ test "higher priorities reserve first, and the tables stay in file order" with s
     Interrupts/s: 360,812 of 370,000 reserved, 9,188 left
 
     """
-  with_tool(() => {
-    expect run_command("--vectors 8 --ceiling 370000" + each("", " --first-come"), input: input)
-      == CommandResult { exit_code: 1, stdout }
-  })
+  expect run_tool("--vectors 8 --ceiling 370000" + each("", " --first-come"), input)
+    == CommandResult { exit_code: 1, stdout }
 }
 
-test "with --fallback, targets are stretched until every queue fits" with scenarios {
+test "with --fallback, targets are stretched until every queue fits" {
   stdout = """
     Planned    target   latency  holdoff  batch  vectors  interrupts/s
     backup   1,000 us  1,000 us   931 us    256        1         2,243
@@ -232,13 +226,11 @@ test "with --fallback, targets are stretched until every queue fits" with scenar
     Ceiling for no stretch: 412,943
 
     """
-  with_tool(() => {
-    expect run_command("--vectors 8 --ceiling 200000 --fallback", input: example_queues)
-      == CommandResult { exit_code: 1, stdout }
-  })
+  expect run_tool("--vectors 8 --ceiling 200000 --fallback", example_queues)
+    == CommandResult { exit_code: 1, stdout }
 }
 
-test "only the priority that doesn't fit is stretched, and its leftovers are used" with scenarios {
+test "only the priority that doesn't fit is stretched, and its leftovers are used" {
   input = """
     name,packet_rate,target_us,priority
     backup,300000,1000,
@@ -265,13 +257,11 @@ test "only the priority that doesn't fit is stretched, and its leftovers are use
     Ceiling for no stretch: 516,286
 
     """
-  with_tool(() => {
-    expect run_command("--vectors 5 --ceiling 480000 --fallback", input: input)
-      == CommandResult { exit_code: 1, stdout }
-  })
+  expect run_tool("--vectors 5 --ceiling 480000 --fallback", input)
+    == CommandResult { exit_code: 1, stdout }
 }
 
-test "a target that no setting meets is late, with no stretch" with scenarios {
+test "a target that no setting meets is late, with no stretch" {
   stdout = """
     Planned    target   latency  holdoff  batch  vectors  interrupts/s
     web         50 us     50 us    31 us     56        1        45,969
@@ -288,13 +278,11 @@ test "a target that no setting meets is late, with no stretch" with scenarios {
     Interrupts/s: 412,943 of 500,000 reserved, 87,057 left
 
     """
-  with_tool(() => {
-    expect run_command("--vectors 9 --ceiling 500000 --fallback", input: example_queues)
-      == CommandResult { exit_code: 1, stdout }
-  })
+  expect run_tool("--vectors 9 --ceiling 500000 --fallback", example_queues)
+    == CommandResult { exit_code: 1, stdout }
 }
 
-test "with --fallback and no late queue, the exit code is 0" with scenarios {
+test "with --fallback and no late queue, the exit code is 0" {
   input = """
     name,packet_rate,target_us
     web,800000,50
@@ -315,15 +303,12 @@ test "with --fallback and no late queue, the exit code is 0" with scenarios {
     Interrupts/s: 80,443 of 80,443 reserved, 0 left
 
     """
-  with_tool(() => {
-    expect run_command("--vectors 6 --ceiling 80443 --fallback", input: input)
-      == CommandResult { stdout }
-  })
+  expect run_tool("--vectors 6 --ceiling 80443 --fallback", input) == CommandResult { stdout }
 }
 
 const web_and_tap = web + "tap,1500000,0\n"
 
-test "a ceiling that just covers the floors gives a plan" with scenarios {
+test "a ceiling that just covers the floors gives a plan" {
   stdout = """
     Late  target   latency   holdoff  batch  vectors  interrupts/s
     web    50 us  1,069 us  1,000 us    256        1         4,122
@@ -336,35 +321,29 @@ test "a ceiling that just covers the floors gives a plan" with scenarios {
     Ceiling for no stretch: 1,545,969
 
     """
-  with_tool(() => {
-    expect run_command("--vectors 3 --ceiling 11974 --fallback", input: web_and_tap)
-      == CommandResult { exit_code: 1, stdout }
-  })
+  expect run_tool("--vectors 3 --ceiling 11974 --fallback", web_and_tap)
+    == CommandResult { exit_code: 1, stdout }
 }
 
-test "if the floors don't fit, there's no plan, and the exit code is 4" with scenarios {
-  with_tool(() => {
-    budgets = each("--vectors 3 --ceiling 11973", "--vectors 2 --ceiling 11974")
-    expect run_command("{budgets} --fallback", input: web_and_tap) == CommandResult {
-      exit_code: 4,
-      stderr: "moderate: the list needs at least 3 vectors and 11,974 interrupts/s\n",
-    }
+test "if the floors don't fit, there's no plan, and the exit code is 4" {
+  budgets = each("--vectors 3 --ceiling 11973", "--vectors 2 --ceiling 11974")
+  expect run_tool("{budgets} --fallback", web_and_tap) == CommandResult {
+    exit_code: 4,
+    stderr: "moderate: the list needs at least 3 vectors and 11,974 interrupts/s\n",
+  }
 
-    expect run_command("web.csv --vectors 0 --ceiling 9000 --fallback") == CommandResult {
-      exit_code: 4,
-      stderr: "moderate: the list needs at least 1 vector and 4,122 interrupts/s\n",
-    }
-  })
+  expect run_tool("web.csv --vectors 0 --ceiling 9000 --fallback") == CommandResult {
+    exit_code: 4,
+    stderr: "moderate: the list needs at least 1 vector and 4,122 interrupts/s\n",
+  }
 }
 
-test "--help explains priorities and --fallback" with scenarios {
-  with_tool(() => {
-    help = run_command("--help").stdout
-    expect help.contains("Higher priorities reserve first") and help.contains("With --fallback")
-  })
+test "--help explains priorities and --fallback" {
+  help = run_tool("--help").stdout
+  expect help.contains("Higher priorities reserve first") and help.contains("With --fallback")
 }
 
-test "a queue reserves the vectors that it asks for, even if it's idle" with scenarios {
+test "a queue reserves the vectors that it asks for, even if it's idle" {
   input = """
     name,packet_rate,target_us,vectors
     web,800000,50,4
@@ -385,12 +364,10 @@ test "a queue reserves the vectors that it asks for, even if it's idle" with sce
     Interrupts/s: 164,105 of 200,000 reserved, 35,895 left
 
     """
-  with_tool(() => {
-    expect run_command("--vectors 10 --ceiling 200000", input: input) == CommandResult { stdout }
-  })
+  expect run_tool("--vectors 10 --ceiling 200000", input) == CommandResult { stdout }
 }
 
-test "a queue that asks for more vectors than are left is unmet" with scenarios {
+test "a queue that asks for more vectors than are left is unmet" {
   input = """
     name,packet_rate,target_us,vectors
     web,800000,50,4
@@ -413,13 +390,10 @@ test "a queue that asks for more vectors than are left is unmet" with scenarios 
     Interrupts/s: 131,974 of 200,000 reserved, 68,026 left
 
     """
-  with_tool(() => {
-    expect run_command("--vectors 8 --ceiling 200000", input: input)
-      == CommandResult { exit_code: 1, stdout }
-  })
+  expect run_tool("--vectors 8 --ceiling 200000", input) == CommandResult { exit_code: 1, stdout }
 }
 
-test "an unmet queue's best latencies and its need are on its own vectors" with scenarios {
+test "an unmet queue's best latencies and its need are on its own vectors" {
   input = """
     vectors,name,priority,packet_rate,target_us
     4,web,,800000,50
@@ -440,10 +414,7 @@ test "an unmet queue's best latencies and its need are on its own vectors" with 
     Interrupts/s: 196,688 of 300,000 reserved, 103,312 left
 
     """
-  with_tool(() => {
-    expect run_command("--vectors 16 --ceiling 300000", input: input)
-      == CommandResult { exit_code: 1, stdout }
-  })
+  expect run_tool("--vectors 16 --ceiling 300000", input) == CommandResult { exit_code: 1, stdout }
 }
 
 const spread_queues = """
@@ -454,7 +425,7 @@ const spread_queues = """
 
   """
 
-test "with --fallback, queues are stretched on their own vectors" with scenarios {
+test "with --fallback, queues are stretched on their own vectors" {
   stdout = """
     Planned  target  latency  holdoff  batch  vectors  interrupts/s
     control  500 us     6 us     2 us      1        1           100
@@ -470,23 +441,18 @@ test "with --fallback, queues are stretched on their own vectors" with scenarios
     Ceiling for no stretch: 196,094
 
     """
-  with_tool(() => {
-    expect run_command("--vectors 13 --ceiling 150000 --fallback", input: spread_queues)
-      == CommandResult { exit_code: 1, stdout }
-  })
+  expect run_tool("--vectors 13 --ceiling 150000 --fallback", spread_queues)
+    == CommandResult { exit_code: 1, stdout }
 }
 
-test "with --fallback, there's no plan if the vectors that are asked for don't fit" with scenarios {
-  with_tool(() => {
-    expect run_command("--vectors 12 --ceiling 150000 --fallback", input: spread_queues)
-      == CommandResult {
-        exit_code: 4,
-        stderr: "moderate: the list needs at least 13 vectors and 24,554 interrupts/s\n",
-      }
-  })
+test "with --fallback, there's no plan if the vectors that are asked for don't fit" {
+  expect run_tool("--vectors 12 --ceiling 150000 --fallback", spread_queues) == CommandResult {
+    exit_code: 4,
+    stderr: "moderate: the list needs at least 13 vectors and 24,554 interrupts/s\n",
+  }
 }
 
-test "a queue that asks for too few vectors gets enough, with a warning" with scenarios {
+test "a queue that asks for too few vectors gets enough, with a warning" {
   input = "name,packet_rate,target_us,vectors\nstorage,2400000,200,1\nexact,2400000,200,3\n"
   stdout = """
     Planned  target  latency  holdoff  batch  vectors  interrupts/s
@@ -499,33 +465,26 @@ test "a queue that asks for too few vectors gets enough, with a warning" with sc
 
     """
   stderr = "moderate: storage can't keep up on 1 vector, so its figures are for 3\n"
-  with_tool(() => {
-    expect run_command("--vectors 6 --ceiling 200000" + each("", " --first-come"), input: input)
-      == CommandResult { stdout, stderr }
-    expect run_command("--vectors 5 --ceiling 200000 --fallback", input: input) == CommandResult {
-      exit_code: 4,
-      stderr: stderr + "moderate: the list needs at least 6 vectors and 24,728 interrupts/s\n",
-    }
-  })
+  expect run_tool("--vectors 6 --ceiling 200000" + each("", " --first-come"), input)
+    == CommandResult { stdout, stderr }
+  expect run_tool("--vectors 5 --ceiling 200000 --fallback", input) == CommandResult {
+    exit_code: 4,
+    stderr: stderr + "moderate: the list needs at least 6 vectors and 24,728 interrupts/s\n",
+  }
 }
 
-test "a column of empty vectors cells changes nothing" with scenarios {
+test "a column of empty vectors cells changes nothing" {
   with_column =
     example_queues.utf8_lossy().replace("\n", ",\n").replace("target_us,", "target_us,vectors")
   arguments = "--vectors 8 --ceiling 200000" + each("", " --first-come", " --fallback")
-  with_tool(() => {
-    expect run_command(arguments, input: with_column)
-      == run_command(arguments, input: example_queues)
-  })
+  expect run_tool(arguments, with_column) == run_tool(arguments, example_queues)
 }
 
-test "--help explains the vectors column" with scenarios {
-  with_tool(() => {
-    expect run_command("--help").stdout.contains("A vectors column")
-  })
+test "--help explains the vectors column" {
+  expect run_tool("--help").stdout.contains("A vectors column")
 }
 
-test "a heading is read despite a capital or a no-break space" with scenarios {
+test "a heading is read despite a capital or a no-break space" {
   input = "name,packet_rate,target_us,{each("Vectors", "vectors\u{a0}")}\nweb,800000,50,4\n"
   stdout = """
     Unmet  target   best  best alone  why
@@ -536,13 +495,10 @@ test "a heading is read despite a capital or a no-break space" with scenarios {
     Interrupts/s: 0 of 100,000 reserved, 100,000 left
 
     """
-  with_tool(() => {
-    expect run_command("--vectors 8 --ceiling 100000", input: input)
-      == CommandResult { exit_code: 1, stdout }
-  })
+  expect run_tool("--vectors 8 --ceiling 100000", input) == CommandResult { exit_code: 1, stdout }
 }
 
-test "all five headings are read that way, and one that's only alike is ignored" with scenarios {
+test "all five headings are read that way, and one that's only alike is ignored" {
   input = """
     Name,Packet_Rate,TARGET_US,Prio\u{200b}rity,vectors\u{a0},Vector
     web,800000,50,0,4,1
@@ -561,22 +517,16 @@ test "all five headings are read that way, and one that's only alike is ignored"
     Interrupts/s: 194,445 of 300,000 reserved, 105,555 left
 
     """
-  with_tool(() => {
-    expect run_command("--vectors 4 --ceiling 300000", input: input)
-      == CommandResult { exit_code: 1, stdout }
-  })
+  expect run_tool("--vectors 4 --ceiling 300000", input) == CommandResult { exit_code: 1, stdout }
 }
 
-test "two headings for one column refuse the list" with scenarios {
+test "two headings for one column refuse the list" {
   input = "name,packet_rate,target_us,vectors,Vectors\nweb,800000,50,4,2\n"
   stderr = "moderate: the header row has more than one column named vectors\n"
-  with_tool(() => {
-    expect run_command("--vectors 8 --ceiling 200000", input: input)
-      == CommandResult { exit_code: 2, stderr }
-  })
+  expect run_tool("--vectors 8 --ceiling 200000", input) == CommandResult { exit_code: 2, stderr }
 }
 
-test "a batch of 1 meets a target that's below the shortest holdoff" with scenarios {
+test "a batch of 1 meets a target that's below the shortest holdoff" {
   input = """
     name,packet_rate,target_us
     control,100,20
@@ -599,13 +549,11 @@ test "a batch of 1 meets a target that's below the shortest holdoff" with scenar
     Interrupts/s: 100 of 200,000 reserved, 199,900 left
 
     """
-  with_tool(() => {
-    expect run_command("--vectors 8 --ceiling 200000 --min-holdoff-us 50", input: input)
-      == CommandResult { exit_code: 1, stdout }
-  })
+  expect run_tool("--vectors 8 --ceiling 200000 --min-holdoff-us 50", input)
+    == CommandResult { exit_code: 1, stdout }
 }
 
-test "the default card's lowest latency is 6 us, at a batch of 1" with scenarios {
+test "the default card's lowest latency is 6 us, at a batch of 1" {
   input = """
     name,packet_rate,target_us
     trading,500000,6
@@ -626,13 +574,10 @@ test "the default card's lowest latency is 6 us, at a batch of 1" with scenarios
     Interrupts/s: 520,000 of 520,000 reserved, 0 left
 
     """
-  with_tool(() => {
-    expect run_command("--vectors 8 --ceiling 520000", input: input)
-      == CommandResult { exit_code: 1, stdout }
-  })
+  expect run_tool("--vectors 8 --ceiling 520000", input) == CommandResult { exit_code: 1, stdout }
 }
 
-test "with --fallback too, a batch of 1 isn't charged for the holdoff" with scenarios {
+test "with --fallback too, a batch of 1 isn't charged for the holdoff" {
   input = """
     name,packet_rate,target_us,priority
     control,100,20,1
@@ -655,13 +600,11 @@ test "with --fallback too, a batch of 1 isn't charged for the holdoff" with scen
     Ceiling for no stretch: 900,100
 
     """
-  with_tool(() => {
-    expect run_command("--vectors 8 --ceiling 150000 --min-holdoff-us 50 --fallback", input: input)
-      == CommandResult { exit_code: 1, stdout }
-  })
+  expect run_tool("--vectors 8 --ceiling 150000 --min-holdoff-us 50 --fallback", input)
+    == CommandResult { exit_code: 1, stdout }
 }
 
-test "a target that no setting meets is stretched from the card's lowest latency" with scenarios {
+test "a target that no setting meets is stretched from the card's lowest latency" {
   target = each(1, 5)
   input = """
     name,packet_rate,target_us
@@ -681,13 +624,11 @@ test "a target that no setting meets is stretched from the card's lowest latency
     Ceiling for no stretch: 145,969
 
     """
-  with_tool(() => {
-    expect run_command("--vectors 8 --ceiling 100000 --fallback", input: input)
-      == CommandResult { exit_code: 1, stdout }
-  })
+  expect run_tool("--vectors 8 --ceiling 100000 --fallback", input)
+    == CommandResult { exit_code: 1, stdout }
 }
 
-test "if the card's lowest latency is 0 too, a target of 0 is stretched from 1 us" with scenarios {
+test "if the card's lowest latency is 0 too, a target of 0 is stretched from 1 us" {
   input = """
     name,packet_rate,target_us
     web,800000,50
@@ -706,12 +647,8 @@ test "if the card's lowest latency is 0 too, a target of 0 is stretched from 1 u
     Ceiling for no stretch: 123,047
 
     """
-  with_tool(() => {
-    expect run_command(
-      "--vectors 8 --ceiling 100000 --fallback --interrupt-us 0 --packet-ns 0",
-      input: input,
-    ) == CommandResult { exit_code: 1, stdout }
-  })
+  expect run_tool("--vectors 8 --ceiling 100000 --fallback --interrupt-us 0 --packet-ns 0", input)
+    == CommandResult { exit_code: 1, stdout }
 }
 
 fn options_for(card: Card, supply: Share) -> Text {
@@ -812,20 +749,17 @@ fn expected_warnings(card: Card, queues: [Queue]) -> Text {
 test "in every run, any list prints what planning one queue at a time gives" (
   small: SmallCard,
   contest: Contest,
-) with scenarios {
+) {
   card = small.card()
   supply = contest.supply(card)
   queues = contest.queues(card)
   plan = model.plan_in_order(card, supply, queues)
   input = list_of(queues)
   arguments = options_for(card, supply) + each("", " --in-order")
-  with_tool(() => {
-    result = simulate(only: [], () => run_command(arguments, input: input))
-    expect plain_lines(result.stdout) == expected_lines(queues, plan)
-    expect result.exit_code
-      == if plan.outcomes.any(outcome => outcome is :unmet(_)) { 1 } else { 0 }
-    expect result.stderr == expected_warnings(card, queues)
-  })
+  result = run_in_any_order(arguments, input)
+  expect plain_lines(result.stdout) == expected_lines(queues, plan)
+  expect result.exit_code == if plan.outcomes.any(outcome => outcome is :unmet(_)) { 1 } else { 0 }
+  expect result.stderr == expected_warnings(card, queues)
 }
 
 fn expected_fallback_lines(queues: [Queue], plan: fallback.Plan) -> List<Text> {
@@ -862,71 +796,63 @@ fn expected_fallback_lines(queues: [Queue], plan: fallback.Plan) -> List<Text> {
 test "with --fallback, any list prints what the plain planner gives" (
   small: SmallCard,
   squeeze: Squeeze,
-) with scenarios {
+) {
   card = small.card()
   supply = squeeze.supply(card)
   queues = squeeze.queues(card)
   arguments = options_for(card, supply) + each(" --fallback", " --fallback --in-order")
-  with_tool(() => {
-    result = run_command(arguments, input: list_of(queues))
-    if model.plan_with_fallback(card, supply, queues) is some(plan) {
-      lines = expected_fallback_lines(queues, plan)
-      expect plain_lines(result.stdout) == lines
-        and result.stderr == expected_warnings(card, queues)
-      expect result.exit_code == if lines.has("Late {schedule_heading}") { 1 } else { 0 }
-    } else {
-      expect result.exit_code == 4 and result.stdout == ""
-    }
-  })
+  result = run_tool(arguments, list_of(queues))
+  if model.plan_with_fallback(card, supply, queues) is some(plan) {
+    lines = expected_fallback_lines(queues, plan)
+    expect plain_lines(result.stdout) == lines and result.stderr == expected_warnings(card, queues)
+    expect result.exit_code == if lines.has("Late {schedule_heading}") { 1 } else { 0 }
+  } else {
+    expect result.exit_code == 4 and result.stdout == ""
+  }
 }
 
 fn expect_refusal(arguments: Str, message: Str, input: Str = "") {
-  result = run_command(arguments, input: input)
+  result = run_tool(arguments, input)
   expect result.exit_code == 2 and result.stdout == ""
   expect result.stderr.contains(message)
 }
 
-test "bad options and bad input are refused with 2" with scenarios {
-  with_tool(() => {
-    expect_refusal("web.csv --vectors 4", "--ceiling")
-    expect_refusal("web.csv --vectors 4 --ceiling 9 --max-batch 0", "must be from 1 to 65,535")
-    expect_refusal(
-      "web.csv --vectors 4 --ceiling 9 --max-holdoff-us 1",
-      "is above --max-holdoff-us",
-    )
-    expect_refusal(
-      "web.csv --vectors 8 --ceiling 200000 --packet-ns 1000000001",
-      "--packet-ns: must be from 0 to 1,000,000,000",
-    )
-    expect_refusal(
-      "web.csv --vectors 4 --ceiling 9 --in-order --first-come",
-      "--in-order and --first-come can't both be given",
-    )
-    expect_refusal(
-      "web.csv --vectors 4 --ceiling 9 --fallback --first-come",
-      "--fallback and --first-come can't both be given",
-    )
-    expect_refusal("x --vectors 4 --ceiling 9", "moderate: \"x\": no such file or folder\n")
-    expect_refusal("--vectors 4 --ceiling 9", "queue named web, on line 3\n", web + "web,1,2\n")
-    expect_refusal(
-      "--vectors 8 --ceiling 200000",
-      "priority: must be a whole number, on line 3\n",
-      "name,packet_rate,target_us,priority\nweb,800000,50,1\nbackup,300000,1000,low\n",
-    )
-    expect_refusal(
-      "--vectors 8 --ceiling 200000",
-      "vectors: must be a whole number, on line 3\n",
-      "name,packet_rate,target_us,vectors\nweb,800000,50,2\nbackup,300000,1000,auto\n",
-    )
-    expect_refusal(
-      "--vectors 8 --ceiling 200000",
-      "more than one column named vectors\n",
-      "name,vectors,packet_rate,target_us,vectors\nweb,2,800000,50,2\n",
-    )
-  })
+test "bad options and bad input are refused with 2" {
+  expect_refusal("web.csv --vectors 4", "--ceiling")
+  expect_refusal("web.csv --vectors 4 --ceiling 9 --max-batch 0", "must be from 1 to 65,535")
+  expect_refusal("web.csv --vectors 4 --ceiling 9 --max-holdoff-us 1", "is above --max-holdoff-us")
+  expect_refusal(
+    "web.csv --vectors 8 --ceiling 200000 --packet-ns 1000000001",
+    "--packet-ns: must be from 0 to 1,000,000,000",
+  )
+  expect_refusal(
+    "web.csv --vectors 4 --ceiling 9 --in-order --first-come",
+    "--in-order and --first-come can't both be given",
+  )
+  expect_refusal(
+    "web.csv --vectors 4 --ceiling 9 --fallback --first-come",
+    "--fallback and --first-come can't both be given",
+  )
+  expect_refusal("x --vectors 4 --ceiling 9", "moderate: \"x\": no such file or folder\n")
+  expect_refusal("--vectors 4 --ceiling 9", "queue named web, on line 3\n", web + "web,1,2\n")
+  expect_refusal(
+    "--vectors 8 --ceiling 200000",
+    "priority: must be a whole number, on line 3\n",
+    "name,packet_rate,target_us,priority\nweb,800000,50,1\nbackup,300000,1000,low\n",
+  )
+  expect_refusal(
+    "--vectors 8 --ceiling 200000",
+    "vectors: must be a whole number, on line 3\n",
+    "name,packet_rate,target_us,vectors\nweb,800000,50,2\nbackup,300000,1000,auto\n",
+  )
+  expect_refusal(
+    "--vectors 8 --ceiling 200000",
+    "more than one column named vectors\n",
+    "name,vectors,packet_rate,target_us,vectors\nweb,2,800000,50,2\n",
+  )
 }
 
-test "two stray quotes refuse the list, and don't hide the queues between them" with scenarios {
+test "two stray quotes refuse the list, and don't hide the queues between them" {
   input = """
     name,packet_rate,target_us,note
     web,800000,50,"front end
@@ -935,13 +861,11 @@ test "two stray quotes refuse the list, and don't hide the queues between them" 
     control,100,500,
 
     """
-  with_tool(() => {
-    expect run_command("--vectors 8 --ceiling 200000", input: input)
-      == CommandResult { exit_code: 2, stderr: "moderate: a quote isn't closed, on line 2\n" }
-  })
+  expect run_tool("--vectors 8 --ceiling 200000", input)
+    == CommandResult { exit_code: 2, stderr: "moderate: a quote isn't closed, on line 2\n" }
 }
 
-test "a reader that goes away ends the tool with 141" with scenarios {
+test "a reader that goes away ends the tool with 141" {
   with_tool(() => {
     process = start_command("web.csv --vectors 4 --ceiling 50000")
     process.close_output()
