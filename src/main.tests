@@ -2,7 +2,7 @@
 import sim
 import server/scenarios { CommandResult, run_command, start_command }
 import ./model { Contest, Squeeze }
-import ./planner { Plan, Reason, Schedule }
+import ./plain_printer { expected_fallback_lines, expected_lines, expected_warnings, plain_lines }
 import ./samples { SmallCard }
 
 const web = "name,packet_rate,target_us\nweb,800000,50\n"
@@ -658,63 +658,6 @@ fn options_for(card: Card, supply: Share) -> Text {
     + " --packet-ns {card.packet_ns}"
 }
 
-fn best_words(best: Schedule?) -> Text {
-  if best is some(schedule) { "{schedule.latency_us} us" } else { "none" }
-}
-
-fn why_words(reason: Reason) -> Text {
-  :short(shortage, need) = reason else return "no setting is that fast"
-  vectors = if need.vectors == 1 { "1 vector" } else { "{need.vectors} vectors" }
-  match shortage {
-    :vectors => "needs {vectors}"
-    :rate => "needs {need.rate} interrupts/s"
-    :both => "needs {vectors} and {need.rate} interrupts/s"
-  }
-}
-
-const schedule_heading = "target latency holdoff batch vectors interrupts/s"
-
-fn schedule_words(schedule: Schedule) -> Text {
-  Schedule { setting, latency_us, share } = schedule
-  "{latency_us} us {setting.holdoff_us} us {setting.batch} {share.vectors} {share.rate}"
-}
-
-fn plain_lines(output: Str) -> List<Text> {
-  printed = output.replace(",", "")
-  printed.lines().map(line => line.words().list().join(" "))
-}
-
-// Returns the lines that a plan should print, with single spaces and no commas.
-fn expected_lines(queues: [Queue], plan: Plan) -> List<Text> {
-  var planned = List<Text>(), unmet = List<Text>(), vectors = 0, rate = 0
-  for at, queue in queues {
-    start = "{queue.name} {queue.target_us} us"
-    match plan.outcomes[at] {
-      :planned(schedule) => {
-        planned.push("{start} {schedule_words(schedule)}")
-        vectors += schedule.share.vectors
-        rate += schedule.share.rate
-      }
-      :unmet(details) => {
-        latencies = "{best_words(details.best)} {best_words(details.best_alone)}"
-        unmet.push("{start} {latencies} {why_words(details.reason)}")
-      }
-    }
-  }
-
-  table_lines("Planned {schedule_heading}", planned)
-    + table_lines("Unmet target best best alone why", unmet)
-    + [
-      "Queues: {planned.size} planned {unmet.size} unmet",
-      "Vectors: {vectors} of {plan.supply.vectors} reserved {plan.left.vectors} left",
-      "Interrupts/s: {rate} of {plan.supply.rate} reserved {plan.left.rate} left",
-    ]
-}
-
-fn table_lines(heading: Text, rows: List<Text>) -> List<Text> {
-  if rows.is_empty() { [] } else { [heading] + rows + [""] }
-}
-
 // The column of priorities is left out if they're all 0, and that of vectors if it would be empty.
 fn list_of(queues: [Queue]) -> Text {
   has_priorities = queues.any(queue => queue.priority > 0)
@@ -729,21 +672,6 @@ fn list_of(queues: [Queue]) -> Text {
   }
 
   list
-}
-
-fn expected_warnings(card: Card, queues: [Queue]) -> Text {
-  var warnings = ""
-  for queue in queues {
-    vectors = model.vectors_of(card, queue)
-    if queue.asked_vectors is some(asked) and asked < vectors {
-      count = if asked == 1 { "1 vector" } else { "{asked} vectors" }
-      warnings.add(
-        "moderate: {queue.name} can't keep up on {count}, so its figures are for {vectors}\n"
-      )
-    }
-  }
-
-  warnings
 }
 
 test "in every run, any list prints what planning one queue at a time gives" (
@@ -762,37 +690,6 @@ test "in every run, any list prints what planning one queue at a time gives" (
   expect result.stderr == expected_warnings(card, queues)
 }
 
-fn expected_fallback_lines(queues: [Queue], plan: fallback.Plan) -> List<Text> {
-  var planned = List<Text>(), late = List<Text>()
-  for at, queue in queues {
-    row = "{queue.name} {queue.target_us} us {schedule_words(plan.schedules[at])}"
-    if plan.schedules[at].latency_us <= queue.target_us {
-      planned.push(row)
-    } else {
-      late.push(row)
-    }
-  }
-
-  vectors = plan.schedules.sum(schedule => schedule.share.vectors)
-  rate = plan.schedules.sum(schedule => schedule.share.rate)
-  var lines = table_lines("Planned {schedule_heading}", planned)
-    + table_lines("Late {schedule_heading}", late)
-    + [
-      "Queues: {planned.size} planned {late.size} late",
-      "Vectors: {vectors} of {plan.supply.vectors} reserved {plan.left.vectors} left",
-      "Interrupts/s: {rate} of {plan.supply.rate} reserved {plan.left.rate} left",
-    ]
-  for stretch in plan.stretches {
-    lines.push("Priority {stretch.priority}: stretched to {stretch.percent}%")
-  }
-
-  if plan.stretches.size > 0 {
-    lines.push("Ceiling for no stretch: {plan.unstretched_rate}")
-  }
-
-  lines
-}
-
 test "with --fallback, any list prints what the plain planner gives" (
   small: SmallCard,
   squeeze: Squeeze,
@@ -805,7 +702,7 @@ test "with --fallback, any list prints what the plain planner gives" (
   if model.plan_with_fallback(card, supply, queues) is some(plan) {
     lines = expected_fallback_lines(queues, plan)
     expect plain_lines(result.stdout) == lines and result.stderr == expected_warnings(card, queues)
-    expect result.exit_code == if lines.has("Late {schedule_heading}") { 1 } else { 0 }
+    expect result.exit_code == if lines.any(line => line.starts_with("Late ")) { 1 } else { 0 }
   } else {
     expect result.exit_code == 4 and result.stdout == ""
   }
