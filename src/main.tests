@@ -44,6 +44,57 @@ test "the queues come from a file or from standard input" {
   expect run_tool("- --vectors 4 --ceiling 50000", web) == planned
 }
 
+test "a file may have a byte-order mark, CR LF, a blank line, a note and no last line end" {
+  contents = "\u{feff}target_us,note,name,packet_rate\r\n50,front end,web,800000\r\n\r\n"
+    + "200,, storage ,2400000\r\n100,\"rack 19, top\",dns,200000"
+  stdout = """
+    Planned  target  latency  holdoff  batch  vectors  interrupts/s
+    web       50 us    50 us    31 us     56        1        45,969
+    storage  200 us   200 us   135 us    240        3        32,131
+    dns      100 us   100 us    78 us     68        1        15,574
+
+    Queues: 3 planned, 0 unmet
+    Vectors: 5 of 8 reserved, 3 left
+    Interrupts/s: 93,674 of 200,000 reserved, 106,326 left
+
+    """
+  with_tool(() => {
+    scenarios.write_file("queues.csv", contents)
+    expect run_command("queues.csv --vectors 8 --ceiling 200000") == CommandResult { stdout }
+  })
+}
+
+test "a header with no rows is an empty plan" {
+  input = "name,packet_rate,target_us\n"
+  stdout = """
+    Queues: 0 planned, 0 unmet
+    Vectors: 0 of 8 reserved, 8 left
+    Interrupts/s: 0 of 200,000 reserved, 200,000 left
+
+    """
+  expect run_tool("--vectors 8 --ceiling 200000", input) == CommandResult { stdout }
+}
+
+test "names with wide letters or accents are lined up by their width on the screen" {
+  input = """
+    name,packet_rate,target_us
+    受信東京-1,800000,50
+    cafe\u{301},100,500
+
+    """
+  stdout = """
+    Planned     target  latency  holdoff  batch  vectors  interrupts/s
+    受信東京-1   50 us    50 us    31 us     56        1        45,969
+    cafe\u{301}        500 us     6 us     2 us      1        1           100
+
+    Queues: 2 planned, 0 unmet
+    Vectors: 2 of 2 reserved, 0 left
+    Interrupts/s: 46,069 of 50,000 reserved, 3,931 left
+
+    """
+  expect run_tool("--vectors 2 --ceiling 50000", input) == CommandResult { stdout }
+}
+
 pub const example_queues: [u8] = embed "../examples/queues.csv"
 const example_plan: [u8] = embed "../examples/plan.txt"
 

@@ -99,6 +99,30 @@ test "a queue that asks for too few vectors gets enough, with a warning" {
   }
 }
 
+test "the vectors that a queue gets beyond those it asks for can leave another unmet" {
+  input = """
+    name,packet_rate,target_us,vectors
+    storage,2400000,200,1
+    web,800000,50,1
+
+    """
+  stdout = """
+    Planned  target  latency  holdoff  batch  vectors  interrupts/s
+    storage  200 us   200 us   135 us    240        3        32,131
+
+    Unmet  target  best  best alone  why
+    web     50 us  none       15 us  needs 1 vector
+
+    Queues: 1 planned, 1 unmet
+    Vectors: 3 of 3 reserved, 0 left
+    Interrupts/s: 32,131 of 200,000 reserved, 167,869 left
+
+    """
+  stderr = "moderate: storage can't keep up on 1 vector, so its figures are for 3\n"
+  expect run_tool("--vectors 3 --ceiling 200000", input)
+    == CommandResult { exit_code: 1, stdout, stderr }
+}
+
 test "a column of empty vectors cells changes nothing" {
   with_column =
     example_queues.utf8_lossy().replace("\n", ",\n").replace("target_us,", "target_us,vectors")

@@ -82,6 +82,36 @@ test "only the priority that doesn't fit is stretched, and its leftovers are use
     == CommandResult { exit_code: 1, stdout }
 }
 
+test "each priority has a stretch of its own, and the highest is listed first" {
+  input = """
+    name,packet_rate,target_us,priority
+    backup,300000,1000,0
+    web,800000,50,0
+    trading,500000,10,1000
+    video,900000,20,1000
+
+    """
+  stdout = """
+    Planned    target   latency  holdoff  batch  vectors  interrupts/s
+    backup   1,000 us  1,000 us   931 us    256        1         2,243
+
+    Late     target  latency  holdoff  batch  vectors  interrupts/s
+    web       50 us   122 us    81 us    144        1        17,816
+    trading   10 us    14 us     7 us      8        1       187,501
+    video     20 us    28 us    16 us     28        1        92,411
+
+    Queues: 1 planned, 3 late
+    Vectors: 4 of 4 reserved, 0 left
+    Interrupts/s: 299,971 of 300,000 reserved, 29 left
+    Priority 1,000: stretched to 140%
+    Priority 0: stretched to 244%
+    Ceiling for no stretch: 500,712
+
+    """
+  expect run_tool("--vectors 4 --ceiling 300000 --fallback", input)
+    == CommandResult { exit_code: 1, stdout }
+}
+
 test "with --fallback too, a batch of 1 isn't charged for the holdoff" {
   input = """
     name,packet_rate,target_us,priority

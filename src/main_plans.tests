@@ -125,6 +125,32 @@ test "each option of the card reaches the plan" {
   expect output.lines()[2].words().list().join(" ") == "idle 50 us 4 us 7 us 1 1 0"
 }
 
+test "a smaller card limits each queue's holdoff, batch and packets on a vector" {
+  input = """
+    name,packet_rate,target_us
+    web,800000,50
+    backup,300000,1000
+    storage,2400000,200
+
+    """
+  stdout = """
+    Planned    target  latency  holdoff  batch  vectors  interrupts/s
+    web         50 us    50 us    37 us     32        2        77,366
+    backup   1,000 us   113 us   100 us     32        1        19,063
+
+    Unmet    target  best  best alone  why
+    storage  200 us  none       91 us  needs 133,125 interrupts/s
+
+    Queues: 2 planned, 1 unmet
+    Vectors: 3 of 9 reserved, 6 left
+    Interrupts/s: 96,429 of 150,000 reserved, 53,571 left
+
+    """
+  card = "--max-holdoff-us 100 --max-batch 32 --vector-packet-rate 400000"
+  expect run_tool("--vectors 9 --ceiling 150000 {card}", input)
+    == CommandResult { exit_code: 1, stdout }
+}
+
 test "a queue is unmet if its one vector couldn't keep up" {
   stdout = """
     Unmet  target  best  best alone  why

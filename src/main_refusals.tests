@@ -45,10 +45,23 @@ test "bad options and bad input are refused with 2" {
   )
 }
 
+test "--fallback and --first-come are refused together, even for a list that fits" {
+  expect_refusal(
+    "--vectors 8 --ceiling 200000 --fallback --first-come",
+    "--fallback and --first-come can't both be given",
+    web,
+  )
+}
+
 test "two headings for one column refuse the list" {
   input = "name,packet_rate,target_us,vectors,Vectors\nweb,800000,50,4,2\n"
   stderr = "moderate: the header row has more than one column named vectors\n"
   expect run_tool("--vectors 8 --ceiling 200000", input) == CommandResult { exit_code: 2, stderr }
+}
+
+test "a capital makes a name new, but an invisible character doesn't" {
+  input = web + "Web,100,500\nw\u{200b}eb,300000,1000\n"
+  expect_refusal("--vectors 8 --ceiling 200000", "on line 4", input)
 }
 
 test "two stray quotes refuse the list, and don't hide the queues between them" {
