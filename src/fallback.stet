@@ -1,11 +1,16 @@
-// Gives every queue a setting, by stretching the targets of each priority as far as it needs.
+// The planner that runs with --fallback. It gives every queue a setting, by stretching the targets
+// of each priority as far as it needs.
 //
 // Nothing races for the budgets here, so this needs no ledger.
 import parallel
 import ./budget { Share }
 import ./card { Amount, Card, Load, Setting }
-import ./planner { Queue, Schedule }
+import ./queue { Queue, is_spread_over }
 import ./ranking
+import ./schedule {
+  Schedule, has_true_rate, is_accurate, is_cheapest, is_served_at_once, meets_target,
+  wanted_schedule,
+}
 import ./stretch { Percent, floor_rate }
 
 pub data Stretch { priority: Amount, percent: Percent }
@@ -34,9 +39,9 @@ pub fn Plan.has_late(self, queues: [Queue]) -> Bool {
 // A queue that's on time has its cheapest schedule. One that's late would need more than `spare`
 // further interrupts for any setting that meets its target.
 spec fn is_settled(card: Card, queue: Queue, schedule: Schedule, spare: Int) -> Bool {
-  if schedule.latency_us <= queue.target_us { return planner.is_cheapest(card, queue, schedule) }
-  planner.is_accurate(card, queue, schedule) and every setting: Setting {
-    if planner.meets_target(card, queue, setting) {
+  if schedule.latency_us <= queue.target_us { return is_cheapest(card, queue, schedule) }
+  is_accurate(card, queue, schedule) and every setting: Setting {
+    if meets_target(card, queue, setting) {
       queue.load(card).worst_rate(setting) > schedule.share.rate + spare
     }
   }
@@ -65,11 +70,7 @@ fn share_out(card: Card, queues: [Queue], percent: Percent, room: Int) -> List<S
 
   var schedules = parallel.map(queues, queue => stretch.schedule_at(card, queue, percent))
   on_target = parallel.filled_by(queues.size, at => {
-    if is_late(queues[at], schedules[at]) {
-      planner.wanted_schedule(card, queues[at])
-    } else {
-      none
-    }
+    if is_late(queues[at], schedules[at]) { wanted_schedule(card, queues[at]) } else { none }
   })
 
   var spare = room - schedules.sum(schedule => schedule.share.rate)
@@ -125,11 +126,7 @@ pub fn plan(card: Card, queues: [Queue], supply: Share) -> Plan {
   claim if succeeds {
     every at, queue in queues {
       if is_late(queue, result.schedules[at]) {
-        not planner.is_served_at_once(
-          card,
-          queue,
-          result.schedules[at].share.rate + result.left.rate,
-        )
+        not is_served_at_once(card, queue, result.schedules[at].share.rate + result.left.rate)
       }
     }
   }
@@ -137,8 +134,8 @@ pub fn plan(card: Card, queues: [Queue], supply: Share) -> Plan {
   // Rule 4: each queue is on the right vectors, and its rate is for those.
   claim if succeeds {
     every at, queue in queues {
-      planner.is_spread_over(card, queue, result.schedules[at].share.vectors)
-        and planner.has_true_rate(queue, result.schedules[at])
+      is_spread_over(card, queue, result.schedules[at].share.vectors)
+        and has_true_rate(queue, result.schedules[at])
     }
   }
 

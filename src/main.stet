@@ -5,7 +5,8 @@ import system
 import ./budget { Budget, Ledger, Share }
 import ./card { Amount, Batch, Card, PacketTime, Positive }
 import ./fallback
-import ./planner { Queue }
+import ./planner
+import ./queue { Queue }
 import ./queue_file
 import ./report
 

@@ -6,7 +6,7 @@ import ./card { Card }
 import ./main { run_in_any_order, run_tool }
 import ./model { Contest, Squeeze }
 import ./plain_printer { expected_fallback_lines, expected_lines, expected_warnings, plain_lines }
-import ./planner { Queue }
+import ./queue { Queue }
 import ./samples { SmallCard }
 
 with scenarios

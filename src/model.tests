@@ -3,8 +3,10 @@
 import ./budget { Share }
 import ./card { Card, Positive, Setting }
 import ./fallback { Minimum, Stretch }
-import ./planner { Outcome, Plan, Queue, Reason, Schedule, Unmet }
+import ./planner { Outcome, Plan, Reason, Unmet }
+import ./queue { Queue }
 import ./samples { all_settings }
+import ./schedule { Schedule }
 
 fn divide_up(amount: Int, by: Int) -> Int { (amount + by - 1) / by }
 

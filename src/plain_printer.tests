@@ -4,7 +4,9 @@ import ./budget { Share }
 import ./card { Card }
 import ./fallback
 import ./model
-import ./planner { Plan, Queue, Reason, Schedule, Unmet }
+import ./planner { Plan, Reason, Unmet }
+import ./queue { Queue }
+import ./schedule { Schedule }
 
 // Returns the command's real output in that same form.
 pub fn plain_lines(output: Str) -> List<Text> {

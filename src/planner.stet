@@ -1,45 +1,15 @@
-// Plans all the queues at once, on every core, against the shared budget.
+// The planner that runs without --fallback. All the queues search at once, on every core, and each
+// reserves its share from one ledger, or else is unmet.
 import cores
 import ./budget { Budget, Share, Shortage }
-import ./card { Amount, Card, Load, Positive, Setting }
+import ./card { Card, Setting }
+import ./queue { Queue, is_spread_over }
 import ./ranking
+import ./schedule {
+  Schedule, has_true_rate, is_accurate, is_cheapest, is_served_at_once, meets_target,
+  wanted_schedule,
+}
 import ./search
-
-pub data Queue {
-  name: Text,
-  packet_rate: Amount,
-  target_us: Amount,
-  priority: Amount = 0,
-  asked_vectors: Positive? = none,  // With none, the choice is the planner's.
-}
-
-// The queue has just the vectors that it asks for, if they keep up. Otherwise it has the fewest
-// that do.
-pub spec fn is_spread_over(card: Card, queue: Queue, vectors: Int) -> Bool {
-  if queue.asked_vectors is some(asked) and card.keeps_up(queue.packet_rate, asked) {
-    return vectors == asked
-  }
-
-  card.keeps_up(queue.packet_rate, vectors)
-    and every fewer in 1..vectors { not card.keeps_up(queue.packet_rate, fewer) }
-}
-
-// Spreads the queue over the vectors that it asks for, but never over too few to keep up (rule 3 of
-// NOTES.md).
-pub fn Queue.load(self, card: Card) -> Load {
-  claim result.packet_rate == @packet_rate and is_spread_over(card, self, result.vectors)
-  claim card.keeps_up(@packet_rate, result.vectors)
-
-  // It's never cut down.
-  claim if @asked_vectors is some(asked) { result.vectors >= asked }
-
-  least = card.load(@packet_rate)
-  asked = @asked_vectors else return least
-  Load { ..least, vectors: max(asked, least.vectors) }
-}
-
-// A setting, with its worst-case latency and what it costs.
-pub data Schedule { setting: Setting, latency_us: Size, share: Share }
 
 pub type Reason =
   | too_tight                     // No setting of the card meets the target.
@@ -72,49 +42,6 @@ pub type Order =
 // How a queue's search and reservation ended.
 type Attempt = granted(Schedule) | refused(need: Share) | no_setting
 
-// The card accepts the setting, and the latency and the share are what that setting gives this
-// queue.
-pub spec fn is_accurate(card: Card, queue: Queue, schedule: Schedule) -> Bool {
-  load = queue.load(card)
-  card.accepts(schedule.setting)
-    and schedule.latency_us == card.worst_latency_us(schedule.setting)
-    and schedule.share.vectors == load.vectors
-    and schedule.share.rate == load.worst_rate(schedule.setting)
-}
-
-// The schedule's rate is its setting's worst case on the schedule's own vectors.
-pub spec fn has_true_rate(queue: Queue, schedule: Schedule) -> Bool {
-  Schedule { setting, share, .. } = schedule
-  share.vectors >= 1
-    and share.rate
-      == Load { packet_rate: queue.packet_rate, vectors: share.vectors }.worst_rate(setting)
-}
-
-pub spec fn meets_target(card: Card, queue: Queue, setting: Setting) -> Bool {
-  card.accepts(setting) and card.worst_latency_us(setting) <= queue.target_us
-}
-
-// A batch of 1 interrupts for each packet as it arrives. This says that it would meet the queue's
-// target within `rate`, and on purpose doesn't go by the card's formulas.
-pub spec fn is_served_at_once(card: Card, queue: Queue, rate: Int) -> Bool {
-  card.interrupt_us * 1000 + card.packet_ns <= queue.target_us * 1000 and queue.packet_rate <= rate
-}
-
-// The schedule meets the queue's target. No setting that does costs less, and none that costs as
-// little is faster.
-pub spec fn is_cheapest(card: Card, queue: Queue, schedule: Schedule) -> Bool {
-  load = queue.load(card)
-  is_accurate(card, queue, schedule)
-    and schedule.latency_us <= queue.target_us
-    and every other: Setting {
-      if meets_target(card, queue, other) {
-        schedule.share.rate < load.worst_rate(other)
-          or (schedule.share.rate == load.worst_rate(other)
-            and schedule.latency_us <= card.worst_latency_us(other))
-      }
-    }
-}
-
 spec fn fits(card: Card, queue: Queue, setting: Setting, room: Share) -> Bool {
   load = queue.load(card)
   card.accepts(setting) and load.vectors <= room.vectors and load.worst_rate(setting) <= room.rate
@@ -145,29 +72,13 @@ spec fn is_true_reason(card: Card, queue: Queue, reason: Reason, left: Share) ->
   }
 }
 
-pub fn schedule(card: Card, load: Load, setting: Setting) -> Schedule {
-  share = Share { vectors: load.vectors, rate: load.worst_rate(setting) }
-  Schedule { setting, latency_us: card.worst_latency_us(setting), share }
-}
-
-// Returns the schedule that a queue asks for, or none if no setting meets its target.
-pub fn wanted_schedule(card: Card, queue: Queue) -> Schedule? {
-  claim if result is some(wanted) { is_cheapest(card, queue, wanted) }
-  claim if result is none {
-    every setting: Setting { not meets_target(card, queue, setting) }
-  }
-
-  load = queue.load(card)
-  schedule(card, load, try search.plan_queue(card, load, queue.target_us))
-}
-
 // Returns the schedule with the lowest latency that fits in `room`, or none if none fits.
 fn best_schedule(card: Card, queue: Queue, room: Share) -> Schedule? {
   claim is_fastest(card, queue, room, result)
 
   load = queue.load(card)
   if load.vectors > room.vectors { return none }
-  schedule(card, load, try search.fastest_within(card, load, room.rate))
+  Schedule(card, load, try search.fastest_within(card, load, room.rate))
 }
 
 // The attempt reports the schedule that was wanted, whether or not it was granted.

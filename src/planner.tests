@@ -1,5 +1,6 @@
 import sim
 import ./budget { Ledger }
+import ./card { Load }
 import ./model { Contest }
 import ./samples { SmallCard, all_settings, sample_card }
 

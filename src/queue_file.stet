@@ -2,7 +2,7 @@
 import csv
 import ./card { Amount, Positive }
 import ./names { appearance, visible }
-import ./planner { Queue }
+import ./queue { Queue }
 
 const required_columns = ["name", "packet_rate", "target_us"]
 const columns = ["name", "packet_rate", "target_us", "priority", "vectors"]

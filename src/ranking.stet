@@ -1,5 +1,5 @@
 // The order in which queues get their turns: higher priorities first, and then earlier queues.
-import ./planner { Queue }
+import ./queue { Queue }
 
 // Each position in a list of this size has exactly one turn.
 pub spec fn is_one_each(turns: [Int], size: Int) -> Bool {

@@ -4,7 +4,9 @@ import ./budget { Share, Shortage }
 import ./card { Card }
 import ./fallback
 import ./names
-import ./planner { Plan, Queue, Reason, Schedule, Unmet }
+import ./planner { Plan, Reason, Unmet }
+import ./queue { Queue }
+import ./schedule { Schedule }
 
 // A wider name pushes its own row out of line, so that it can't make every other row as long.
 const max_name_width = 80

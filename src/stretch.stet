@@ -1,7 +1,8 @@
 // Loosens the targets of some queues by one percentage, until they fit an interrupt rate together.
 import parallel
 import ./card { Amount, Card, Setting }
-import ./planner { Queue, Schedule }
+import ./queue { Queue }
+import ./schedule { Schedule, is_accurate }
 import ./search
 
 pub type Percent = Int where it >= 100
@@ -42,7 +43,7 @@ fn limit_us(card: Card, queue: Queue, percent: Percent) -> Size {
 
 // Returns the schedule that a queue would choose if its limit were its target.
 pub fn schedule_at(card: Card, queue: Queue, percent: Percent) -> Schedule {
-  claim planner.is_accurate(card, queue, result)
+  claim is_accurate(card, queue, result)
   claim is_allowed(card, queue, percent, result.setting)
   claim result.share.rate == rate_at(card, queue, percent)
 
@@ -58,7 +59,7 @@ pub fn schedule_at(card: Card, queue: Queue, percent: Percent) -> Schedule {
   load = queue.load(card)
   setting = search.plan_queue(card, load, limit_us(card, queue, percent))
     else panic("the card's fastest setting meets any limit")
-  planner.schedule(card, load, setting)
+  Schedule(card, load, setting)
 }
 
 // Returns the rate of that schedule, in a fraction of the time that it takes to find it.
