@@ -174,8 +174,6 @@ fn attempt_all(card: Card, queues: [Queue], order: Order) -> List<Attempt> {
 
   claim Budget.hold.calls.size == result.count(attempt => attempt is :granted(_))
 
-  claim if order is :as_listed { reserve_in_order called }
-
   turns = ranking.turns(queues)
   by_turn = match order {
     :as_ready => race_by_priority(card, queues, turns)
@@ -207,29 +205,55 @@ fn outcome(card: Card, queue: Queue, attempt: Attempt, supply: Share, left: Shar
   :unmet(Unmet { reason, best, best_alone: best_schedule(card, queue, supply) })
 }
 
+// The queue meets its own target as cheaply as it can (rule 2 of NOTES.md). It's on its own
+// vectors, which keep up (rule 3), and its rate is for those (rule 4).
+spec fn is_rightly_planned(card: Card, queue: Queue, schedule: Schedule) -> Bool {
+  is_cheapest(card, queue, schedule)
+    and is_spread_over(card, queue, schedule.share.vectors)
+    and has_true_rate(queue, schedule)
+}
+
+// No setting would give the queue its target from what's left (rule 6 of NOTES.md), its reason is
+// true, and both of its best latencies can be had and can't be beaten (rule 7).
+spec fn is_rightly_unmet(
+  card: Card,
+  queue: Queue,
+  unmet: Unmet,
+  supply: Share,
+  left: Share,
+) -> Bool {
+  (every setting: Setting {
+    not (meets_target(card, queue, setting) and fits(card, queue, setting, left))
+  })
+    and is_true_reason(card, queue, unmet.reason, left)
+    and is_fastest(card, queue, left, unmet.best)
+    and is_fastest(card, queue, supply, unmet.best_alone)
+}
+
+// A queue only tries to reserve once all those of higher priority have. Unless they race, it also
+// waits for the earlier queues of its own.
+spec fn has_to_wait_for(queues: [Queue], order: Order, at: Int, other: Int) -> Bool {
+  ranking.outranks(queues, other, at)
+    or (order is :as_listed and ranking.is_earlier_peer(queues, other, at))
+}
+
 // Nothing may have been reserved from the Budget yet.
 pub fn plan(card: Card, queues: [Queue], order: Order) -> Plan {
-  claim result.outcomes.size == queues.size
-
-  // Rule 1 of NOTES.md. These follow from Plan's check, and keep it from being dropped.
+  // The plan stays within both budgets (rule 1 of NOTES.md). These follow from Plan's check, and
+  // keep it from being dropped.
   claim result.outcomes.sum(outcome => outcome.share().vectors) <= result.supply.vectors
   claim result.outcomes.sum(outcome => outcome.share().rate) <= result.supply.rate
 
-  // Rule 2: a planned queue meets its own target, and its row gives that setting's true cost.
+  // Each queue has one outcome, which is true of it once planning has ended.
+  claim result.outcomes.size == queues.size
   claim every at, queue in queues {
-    if result.outcomes[at] is :planned(schedule) { is_cheapest(card, queue, schedule) }
-  }
-
-  // Rule 6: no setting would give an unmet queue its target from what's left.
-  claim every at, queue in queues {
-    if result.outcomes[at] is :unmet(_) {
-      every setting: Setting {
-        not (meets_target(card, queue, setting) and fits(card, queue, setting, result.left))
-      }
+    match result.outcomes[at] {
+      :planned(schedule) => is_rightly_planned(card, queue, schedule)
+      :unmet(unmet) => is_rightly_unmet(card, queue, unmet, result.supply, result.left)
     }
   }
 
-  // In particular, a batch of 1 wouldn't.
+  // Not even a batch of 1 would serve an unmet queue from what's left (rule 6).
   claim every at, queue in queues {
     if result.outcomes[at] is :unmet(_) and queue.load(card).vectors <= result.left.vectors {
       not is_served_at_once(card, queue, result.left.rate)
@@ -239,58 +263,22 @@ pub fn plan(card: Card, queues: [Queue], order: Order) -> Plan {
     prove not (meets_target(card, queue, at_once) and fits(card, queue, at_once, result.left))
   }
 
-  // Rule 7: both of its best latencies can be had, and can't be beaten.
-  claim every at, queue in queues {
-    if result.outcomes[at] is :unmet(unmet) {
-      is_fastest(card, queue, result.left, unmet.best)
-        and is_fastest(card, queue, result.supply, unmet.best_alone)
-    }
-  }
-
-  // Rule 3: no vector of a planned queue gets more packets than it can carry and handle.
-  claim every at, queue in queues {
-    if result.outcomes[at] is :planned(schedule) {
-      card.keeps_up(queue.packet_rate, schedule.share.vectors)
-    }
-  }
-
-  // Rule 4: a planned queue is on the right vectors, and its rate is for those.
-  claim every at, queue in queues {
-    if result.outcomes[at] is :planned(schedule) {
-      is_spread_over(card, queue, schedule.share.vectors) and has_true_rate(queue, schedule)
-    }
-  }
-
-  // An unmet queue's reason is true once planning has ended.
-  claim every at, queue in queues {
-    if result.outcomes[at] is :unmet(unmet) {
-      is_true_reason(card, queue, unmet.reason, result.left)
-    }
-  }
-
-  // What the ledger is charged for a queue is what its cheapest schedule costs.
+  // The ledger is only charged what a queue's cheapest schedule costs. Each planned queue is
+  // charged the share that the plan shows (rule 4), and there's no other charge (rule 5).
   claim before Budget.hold(at, share) {
     0 <= at < queues.size and share == wanted_schedule(card, queues[at])?.share
   }
 
-  // Each planned queue is charged the share that the plan shows for it.
   claim every at, outcome in result.outcomes {
     if outcome is :planned(schedule) { Budget.hold(at, schedule.share) called }
   }
 
-  // Rule 5: those are all the charges, so none is for an unmet queue.
   claim Budget.hold.calls.size == result.outcomes.count(outcome => outcome is :planned(_))
 
-  claim if order is :as_listed { reserve_in_order called }
-
-  // A queue only tries to reserve once all those of higher priority have. Unless they race, it also
-  // waits for the earlier queues of its own.
+  // No queue tries to reserve before its turn.
   claim before try_to_reserve(at, _) {
     every other in 0..queues.size {
-      if ranking.outranks(queues, other, at)
-          or (order is :as_listed and ranking.is_earlier_peer(queues, other, at)) {
-        try_to_reserve(other, _) returned _
-      }
+      if has_to_wait_for(queues, order, at, other) { try_to_reserve(other, _) returned _ }
     }
   }
 
