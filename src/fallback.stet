@@ -93,36 +93,42 @@ fn share_out(card: Card, queues: [Queue], percent: Percent, room: Int) -> List<S
   schedules
 }
 
+// The card accepts the queue's setting (rule 2 of NOTES.md), and it's only late if its target would
+// take more than `spare` further interrupts (rule 6). It's on its own vectors, which keep up (rule
+// 3), and its rate is for those (rule 4).
+spec fn is_rightly_set(card: Card, queue: Queue, schedule: Schedule, spare: Int) -> Bool {
+  is_settled(card, queue, schedule, spare)
+    and is_spread_over(card, queue, schedule.share.vectors)
+    and has_true_rate(queue, schedule)
+}
+
 // Fails with the Minimum if the supply doesn't cover it.
 pub fn plan(card: Card, queues: [Queue], supply: Share) -> Plan {
-  claim fails
-    == (queues.sum(queue => queue.load(card).vectors) > supply.vectors
-      or total_floor(card, queues) > supply.rate)
-
+  // There's a plan unless the queues' vectors or floors don't fit, and then the failure has both
+  // totals. `no_plan_is_missed` shows that no other settings would fit either.
+  spec least_vectors = queues.sum(queue => queue.load(card).vectors)
+  spec least_rate = total_floor(card, queues)
+  claim fails == (least_vectors > supply.vectors or least_rate > supply.rate)
   claim if fails Minimum(needed) {
-    needed.vectors == queues.sum(queue => queue.load(card).vectors)
-      and needed.rate == total_floor(card, queues)
+    needed.vectors == least_vectors and needed.rate == least_rate
   }
 
+  // What the queues hold and what's left add up to the supply (rule 1 of NOTES.md).
   claim if succeeds {
-    result.schedules.size == queues.size and result.supply == supply
-  }
-
-  // Rule 1 of NOTES.md: what the queues hold and what's left add up to the supply.
-  claim if succeeds {
-    result.schedules.sum(schedule => schedule.share.vectors) + result.left.vectors == supply.vectors
+    result.supply == supply
+      and result.schedules.sum(schedule => schedule.share.vectors) + result.left.vectors
+        == supply.vectors
       and total_rate(result.schedules) + result.left.rate == supply.rate
   }
 
-  // Rules 2, 3 and 6.
+  // Each queue has one schedule, which is true of it once planning has ended.
   claim if succeeds {
-    every at, queue in queues {
-      is_settled(card, queue, result.schedules[at], result.left.rate)
-        and card.keeps_up(queue.packet_rate, result.schedules[at].share.vectors)
+    result.schedules.size == queues.size and every at, queue in queues {
+      is_rightly_set(card, queue, result.schedules[at], result.left.rate)
     }
   }
 
-  // Rule 6: no queue is late that a batch of 1 would serve with what it holds plus what's left.
+  // Not even a batch of 1 would serve a late queue with what it holds plus what's left (rule 6).
   claim if succeeds {
     every at, queue in queues {
       if is_late(queue, result.schedules[at]) {
@@ -131,14 +137,7 @@ pub fn plan(card: Card, queues: [Queue], supply: Share) -> Plan {
     }
   }
 
-  // Rule 4: each queue is on the right vectors, and its rate is for those.
-  claim if succeeds {
-    every at, queue in queues {
-      is_spread_over(card, queue, result.schedules[at].share.vectors)
-        and has_true_rate(queue, result.schedules[at])
-    }
-  }
-
+  // The ceiling for no stretch is the sum of all queues' rates at 100%.
   claim if succeeds {
     result.unstretched_rate == stretch.total_at(card, queues, 100)
   }
