@@ -94,8 +94,8 @@ pub fn Card.highest_latency_us(self) -> Size {
 // The packets that a queue receives each second, and the vectors that they're spread over.
 pub data Load { packet_rate: Amount, vectors: Positive }
 
-// Spreads the packets over the fewest vectors that keep up.
-pub fn Card.load(self, packet_rate: Amount) -> Load {
+// A queue may ask for more vectors than this gives, so plans go by `Queue.load`.
+pub fn Card.load_on_fewest_vectors(self, packet_rate: Amount) -> Load {
   claim result.packet_rate == packet_rate and result.vectors == @vectors_for(packet_rate)
 
   Load { packet_rate, vectors: @vectors_for(packet_rate) }

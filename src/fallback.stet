@@ -47,21 +47,23 @@ spec fn is_settled(card: Card, queue: Queue, schedule: Schedule, spare: Int) -> 
   }
 }
 
-spec fn total_rate(schedules: [Schedule]) -> Int { schedules.sum(schedule => schedule.share.rate) }
+spec fn spec_total_rate(schedules: [Schedule]) -> Int {
+  schedules.sum(schedule => schedule.share.rate)
+}
 
-spec fn total_floor(card: Card, queues: [Queue]) -> Int {
+spec fn spec_total_floor(card: Card, queues: [Queue]) -> Int {
   queues.sum(queue => floor_rate(card, queue))
 }
 
 // Returns the schedules of one priority's queues at this stretch. Each late one in turn then gets
 // its own target, if the extra interrupts still fit `room`.
 fn share_out(card: Card, queues: [Queue], percent: Percent, room: Int) -> List<Schedule> {
-  proved require stretch.total_at(card, queues, percent) <= room
+  proved require stretch.spec_total_rate_at(card, queues, percent) <= room
 
   claim result.size == queues.size
-  claim total_floor(card, queues) <= total_rate(result) <= room
+  claim spec_total_floor(card, queues) <= spec_total_rate(result) <= room
   claim every at, queue in queues {
-    is_settled(card, queue, result[at], room - total_rate(result))
+    is_settled(card, queue, result[at], room - spec_total_rate(result))
   }
 
   claim every at, queue in queues {
@@ -75,7 +77,7 @@ fn share_out(card: Card, queues: [Queue], percent: Percent, room: Int) -> List<S
 
   var spare = room - schedules.sum(schedule => schedule.share.rate)
   for at in 0..queues.size {
-    invariant schedules.size == queues.size and 0 <= spare == room - total_rate(schedules)
+    invariant schedules.size == queues.size and 0 <= spare == room - spec_total_rate(schedules)
     invariant every done in 0..at { is_settled(card, queues[done], schedules[done], spare) }
     invariant every other in 0..queues.size {
       schedules[other] == stretch.schedule_at(card, queues[other], percent)
@@ -107,7 +109,7 @@ pub fn plan(card: Card, queues: [Queue], supply: Share) -> Plan {
   // There's a plan unless the queues' vectors or floors don't fit, and then the failure has both
   // totals. `no_plan_is_missed` shows that no other settings would fit either.
   spec least_vectors = queues.sum(queue => queue.load(card).vectors)
-  spec least_rate = total_floor(card, queues)
+  spec least_rate = spec_total_floor(card, queues)
   claim fails == (least_vectors > supply.vectors or least_rate > supply.rate)
   claim if fails Minimum(needed) {
     needed.vectors == least_vectors and needed.rate == least_rate
@@ -118,7 +120,7 @@ pub fn plan(card: Card, queues: [Queue], supply: Share) -> Plan {
     result.supply == supply
       and result.schedules.sum(schedule => schedule.share.vectors) + result.left.vectors
         == supply.vectors
-      and total_rate(result.schedules) + result.left.rate == supply.rate
+      and spec_total_rate(result.schedules) + result.left.rate == supply.rate
   }
 
   // Each queue has one schedule, which is true of it once planning has ended.
@@ -139,7 +141,7 @@ pub fn plan(card: Card, queues: [Queue], supply: Share) -> Plan {
 
   // The ceiling for no stretch is the sum of all queues' rates at 100%.
   claim if succeeds {
-    result.unstretched_rate == stretch.total_at(card, queues, 100)
+    result.unstretched_rate == stretch.spec_total_rate_at(card, queues, 100)
   }
 
   minimum = Minimum {
@@ -156,7 +158,8 @@ pub fn plan(card: Card, queues: [Queue], supply: Share) -> Plan {
   var by_turn = List<Schedule>(), stretches = List<Stretch>(), spare = supply.rate - minimum.rate
   while by_turn.size < turns.size {
     invariant by_turn.size <= turns.size and 0 <= spare <= supply.rate
-    invariant total_rate(by_turn) + spare + total_floor(card, ranked[by_turn.size..]) == supply.rate
+    invariant spec_total_rate(by_turn) + spare + spec_total_floor(card, ranked[by_turn.size..])
+      == supply.rate
     invariant every turn, schedule in by_turn { is_settled(card, ranked[turn], schedule, spare) }
 
     peers = ranked[by_turn.size..ranking.end_of_priority(queues, turns, by_turn.size)]
@@ -211,7 +214,7 @@ pub proof fn no_plan_is_missed(card: Card, queues: [Queue], supply: Share, other
   require others.size == queues.size
   require every at, queue in queues { is_workable(card, queue, others[at]) }
   require others.sum(other => other.share.vectors) <= supply.vectors
-  require total_rate(others) <= supply.rate
+  require spec_total_rate(others) <= supply.rate
 
   claim plan(card, queues, supply).schedules.size == queues.size
 

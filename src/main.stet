@@ -103,7 +103,7 @@ fn main() -> u8 {
   supply = Share { vectors: options.vectors, rate: options.ceiling }
   if options.fallback { return run_fallback(options.card(), queues, supply) }
 
-  order: planner.Order = if options.first_come { :as_ready } else { :as_listed }
+  order: planner.Order = if options.first_come { :first_come } else { :in_order }
   plan = with Budget = Ledger.new(supply) { planner.plan(options.card(), queues, order) }
   print_plan(report.render(queues, plan), plan.outcomes.all(outcome => outcome is :planned(_)))
 }

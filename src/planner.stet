@@ -36,8 +36,8 @@ pub data Plan { outcomes: List<Outcome>, supply: Share, left: Share }
 // Which queue of a priority reserves first, which only matters if the budget is too small for them
 // all. Either way, higher priorities reserve before lower ones.
 pub type Order =
-  | as_ready   // Each reserves as soon as its search ends, so two runs may have different winners.
-  | as_listed  // They search at once, and then reserve in the order of the list.
+  | first_come  // Each reserves as soon as its search ends, so two runs may have different winners.
+  | in_order    // They search at once, and then reserve in the order of the list.
 
 // How a queue's search and reservation ended.
 type Attempt = granted(Schedule) | refused(need: Share) | no_setting
@@ -176,8 +176,8 @@ fn attempt_all(card: Card, queues: [Queue], order: Order) -> List<Attempt> {
 
   turns = ranking.turns(queues)
   by_turn = match order {
-    :as_ready => race_by_priority(card, queues, turns)
-    :as_listed => reserve_in_order(cores.map(queues, queue => wanted_schedule(card, queue)), turns)
+    :first_come => race_by_priority(card, queues, turns)
+    :in_order => reserve_in_order(cores.map(queues, queue => wanted_schedule(card, queue)), turns)
   }
 
   ranking.in_list_order(by_turn, turns)
@@ -234,7 +234,7 @@ spec fn is_rightly_unmet(
 // waits for the earlier queues of its own.
 spec fn has_to_wait_for(queues: [Queue], order: Order, at: Int, other: Int) -> Bool {
   ranking.outranks(queues, other, at)
-    or (order is :as_listed and ranking.is_earlier_peer(queues, other, at))
+    or (order is :in_order and ranking.is_earlier_peer(queues, other, at))
 }
 
 // Nothing may have been reserved from the Budget yet.

@@ -74,18 +74,18 @@ test "a queue that asks for too few vectors to keep up is planned as if it hadn'
     == plan_with(supply, [storage])
 }
 
-test "in listed order, earlier queues win, and a later one still gets what fits" {
+test "with --in-order, earlier queues win, and a later one still gets what fits" {
   quiet = Queue { name: "quiet", packet_rate: 100, target_us: 50 }
   with Budget = Ledger.new(Share { vectors: 2, rate: 50_000 }) {
-    plan = simulate(() => plan(sample_card, [busy, busy, quiet, quiet], :as_listed))
+    plan = simulate(() => plan(sample_card, [busy, busy, quiet, quiet], :in_order))
     expect plan.outcomes.map(outcome => outcome is :planned(_)) == [true, false, true, false]
   }
 }
 
 // Planning one queue after another keeps every rule too, so no other test would notice it.
-test "as they're ready, queues are planned at once, so a later one can win" {
+test "with --first-come, queues are planned at once, so a later one can win" {
   with Budget = Ledger.new(Share { vectors: 1, rate: 800_000 }) {
-    plan = simulate(only: [], () => plan(sample_card, [busy, busy], :as_ready))
+    plan = simulate(only: [], () => plan(sample_card, [busy, busy], :first_come))
     expect plan.outcomes.count(outcome => outcome is :planned(_)) == 1
     sim.need_for_release(
       "a run in which the later queue wins",
@@ -98,7 +98,7 @@ test "as they're ready, queues are planned at once, so a later one can win" {
 test "queues race only within a priority, so a lower one never wins" {
   urgent = Queue { ..busy, priority: 1 }
   with Budget = Ledger.new(Share { vectors: 1, rate: 800_000 }) {
-    plan = simulate(only: [], () => plan(sample_card, [busy, urgent, busy, urgent], :as_ready))
+    plan = simulate(only: [], () => plan(sample_card, [busy, urgent, busy, urgent], :first_come))
     expect plan.outcomes[0] is :unmet(_) and plan.outcomes[2] is :unmet(_)
     expect plan.outcomes.count(outcome => outcome is :planned(_)) == 1
     sim.need_for_release(
@@ -223,7 +223,7 @@ test "any plan with a tight budget keeps every rule" (small: SmallCard, contest:
   check_simulated_plan(card, contest.supply(card), contest.queues(card))
 }
 
-test "in listed order, any plan is what planning one queue at a time gives" (
+test "with --in-order, any plan is what planning one queue at a time gives" (
   small: SmallCard,
   contest: Contest,
 ) {
@@ -231,12 +231,12 @@ test "in listed order, any plan is what planning one queue at a time gives" (
   supply = contest.supply(card)
   queues = contest.queues(card)
   with Budget = Ledger.new(supply) {
-    expect simulate(() => plan(card, queues, :as_listed))
+    expect simulate(() => plan(card, queues, :in_order))
       == model.plan_in_order(card, supply, queues)
   }
 }
 
-test "in listed order, a queue's target never changes a higher priority's settings" (
+test "with --in-order, a queue's target never changes a higher priority's settings" (
   small: SmallCard,
   contest: Contest,
   which: u8,
@@ -247,9 +247,9 @@ test "in listed order, a queue's target never changes a higher priority's settin
   var queues = contest.queues(card)
   if queues.is_empty() { return }
   changed = Int(which) % queues.size
-  before = with Budget = Ledger.new(supply) { plan(card, queues, :as_listed) }
+  before = with Budget = Ledger.new(supply) { plan(card, queues, :in_order) }
   queues[changed].target_us = Int(target) % 60
-  after = with Budget = Ledger.new(supply) { plan(card, queues, :as_listed) }
+  after = with Budget = Ledger.new(supply) { plan(card, queues, :in_order) }
   for at, queue in queues {
     if queue.priority <= queues[changed].priority { continue }
     if before.outcomes[at] is :planned(_) or after.outcomes[at] is :planned(_) {
@@ -258,7 +258,7 @@ test "in listed order, a queue's target never changes a higher priority's settin
   }
 }
 
-test "in listed order, changing one impossible target to another changes nothing" (
+test "with --in-order, changing one impossible target to another changes nothing" (
   small: SmallCard,
   contest: Contest,
   which: u8,
@@ -269,10 +269,10 @@ test "in listed order, changing one impossible target to another changes nothing
   if queues.is_empty() { return }
   changed = Int(which) % queues.size
   queues[changed].target_us = 0
-  before = with Budget = Ledger.new(supply) { plan(card, queues, :as_listed) }
+  before = with Budget = Ledger.new(supply) { plan(card, queues, :in_order) }
   for target_us in 1..card.lowest_latency_us() {
     queues[changed].target_us = target_us
-    after = with Budget = Ledger.new(supply) { plan(card, queues, :as_listed) }
+    after = with Budget = Ledger.new(supply) { plan(card, queues, :in_order) }
     expect after == before
   }
 }

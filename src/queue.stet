@@ -29,7 +29,7 @@ pub fn Queue.load(self, card: Card) -> Load {
   // It's never cut down.
   claim if @asked_vectors is some(asked) { result.vectors >= asked }
 
-  least = card.load(@packet_rate)
+  least = card.load_on_fewest_vectors(@packet_rate)
   asked = @asked_vectors else return least
   Load { ..least, vectors: max(asked, least.vectors) }
 }

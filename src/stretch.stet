@@ -77,12 +77,13 @@ pub fn rate_at(card: Card, queue: Queue, percent: Percent) -> Amount {
 proof fn total_never_rises(card: Card, queues: [Queue], less: Percent, more: Percent) {
   require less <= more
 
-  claim total_at(card, queues, more) <= total_at(card, queues, less)
+  claim spec_total_rate_at(card, queues, more) <= spec_total_rate_at(card, queues, less)
 
   prove every queue in queues { rate_at(card, queue, more) <= rate_at(card, queue, less) }
 }
 
-pub spec fn total_at(card: Card, queues: [Queue], percent: Percent) -> Int {
+// This is for claims, and never runs. The code calls `total_rate_at`, which uses every core.
+pub spec fn spec_total_rate_at(card: Card, queues: [Queue], percent: Percent) -> Int {
   queues.sum(queue => rate_at(card, queue, percent))
 }
 
@@ -92,7 +93,7 @@ fn rates_at(card: Card, queues: [Queue], percent: Percent) -> List<Int> {
 }
 
 pub fn total_rate_at(card: Card, queues: [Queue], percent: Percent) -> Int {
-  claim result == total_at(card, queues, percent)
+  claim result == spec_total_rate_at(card, queues, percent)
 
   rates_at(card, queues, percent).sum()
 }
@@ -102,9 +103,9 @@ pub fn least_that_fits(card: Card, queues: [Queue], room: Int) -> Percent {
   proved require queues.sum(queue => floor_rate(card, queue)) <= room
 
   claim terminates
-  claim total_at(card, queues, result) <= room
+  claim spec_total_rate_at(card, queues, result) <= room
   claim every less: Percent {
-    if less < result { total_at(card, queues, less) > room }
+    if less < result { spec_total_rate_at(card, queues, less) > room }
   }
 
   if total_rate_at(card, queues, 100) <= room { return 100 }
@@ -116,14 +117,15 @@ pub fn least_that_fits(card: Card, queues: [Queue], room: Int) -> Percent {
 
   while low < high {
     // `high` is far enough, and the percentage below `low` isn't.
-    invariant total_at(card, queues, high) <= room < total_at(card, queues, low - 1)
+    invariant spec_total_rate_at(card, queues, high) <= room
+      and spec_total_rate_at(card, queues, low - 1) > room
 
     middle = (low + high) / 2
     if total_rate_at(card, queues, middle) <= room { high = middle } else { low = middle + 1 }
   }
 
   prove every less: Percent {
-    if less < high { total_at(card, queues, less) > room }
+    if less < high { spec_total_rate_at(card, queues, less) > room }
   } by {
     total_never_rises(card, queues, less, high - 1)
   }
@@ -154,7 +156,7 @@ pub proof fn impossible_targets_are_alike(card: Card, queues: [Queue], others: [
   }
 
   prove every percent: Percent {
-    total_at(card, queues, percent) == total_at(card, others, percent)
+    spec_total_rate_at(card, queues, percent) == spec_total_rate_at(card, others, percent)
   } by {
     prove every at, queue in queues {
       rate_at(card, queue, percent) == rate_at(card, others[at], percent)
