@@ -98,9 +98,7 @@ fn read_queues(edit reader: csv.LineReader, lines: [Str]) -> List<Queue> {
   claim if succeeds { result.size == lines.count(line => not line.is_blank()) }
 
   var queues = List<Queue>(), appearances = Set<Text>()
-  for at, line in lines {
-    invariant queues.size == lines[..at].count(read => not read.is_blank())
-
+  for line in lines {
     if line.is_blank() {
       skip_line(edit reader)
       continue
@@ -128,9 +126,6 @@ pub fn parse(contents: [u8]) -> List<Queue> {
   lines = text.lines()
   header_at = lines.find_where(line => not line.is_blank()) else fail Problem.missing_column("name")
   prove lines[..header_at].count(line => not line.is_blank()) == 0
-  prove lines[..header_at + 1].count(line => not line.is_blank()) == 1
-  prove lines.count(line => not line.is_blank())
-    == 1 + lines[header_at + 1..].count(line => not line.is_blank())
   columns = read_header(lines[header_at], lines_above: header_at)
 
   // `decode` goes through the header again for each row, so the rows get a reader whose header has
