@@ -1,4 +1,5 @@
-import ./model { Squeeze }
+import ./generators { FallbackCase }
+import ./model
 import ./samples { SmallCard, all_settings, sample_card }
 
 // It needs 45,969 interrupts a second for its target, and its floor is 4,122.
@@ -49,11 +50,11 @@ test "the minimum is on the vectors that each queue asks for, or needs if that's
 
 test "any plan is what trying every percentage and setting gives" (
   small: SmallCard,
-  squeeze: Squeeze,
+  drawn: FallbackCase,
 ) {
   card = small.card()
-  queues = squeeze.queues(card)
-  supply = squeeze.supply(card)
+  queues = drawn.queues(card)
+  supply = drawn.supply(card)
   expected = model.plan_with_fallback(card, supply, queues)
   actual = plan(card, queues, supply) catch minimum {
     expect expected is none and minimum == model.minimum(card, queues)
@@ -65,11 +66,11 @@ test "any plan is what trying every percentage and setting gives" (
 
 test "any plan stays within both budgets, and no late queue could be on time" (
   small: SmallCard,
-  squeeze: Squeeze,
+  drawn: FallbackCase,
 ) {
   card = small.card()
-  queues = squeeze.queues(card)
-  supply = squeeze.supply(card)
+  queues = drawn.queues(card)
+  supply = drawn.supply(card)
   Plan { schedules, left, .. } = plan(card, queues, supply) catch _ { return }
   expect schedules.sum(schedule => schedule.share.vectors) + left.vectors == supply.vectors
   expect schedules.sum(schedule => schedule.share.rate) + left.rate == supply.rate
@@ -83,13 +84,13 @@ test "any plan stays within both budgets, and no late queue could be on time" (
 
 test "a queue's target never changes a higher priority's settings" (
   small: SmallCard,
-  squeeze: Squeeze,
+  drawn: FallbackCase,
   which: u8,
   target: u8,
 ) {
   card = small.card()
-  supply = squeeze.supply(card)
-  var queues = squeeze.queues(card)
+  supply = drawn.supply(card)
+  var queues = drawn.queues(card)
   if queues.is_empty() { return }
   changed = Int(which) % queues.size
   before = plan(card, queues, supply) catch _ { return }
@@ -104,15 +105,15 @@ test "a queue's target never changes a higher priority's settings" (
 
 test "changing one impossible target to another changes no queue's setting" (
   small: SmallCard,
-  squeeze: Squeeze,
+  drawn: FallbackCase,
   which: u8,
 ) {
   card = small.card()
-  var queues = squeeze.queues(card)
+  var queues = drawn.queues(card)
   if queues.is_empty() { return }
   changed = Int(which) % queues.size
   queues[changed].target_us = 0
-  supply = squeeze.supply(card)
+  supply = drawn.supply(card)
   before = plan(card, queues, supply) catch _ { return }
   for target_us in 1..card.lowest_latency_us() {
     queues[changed].target_us = target_us

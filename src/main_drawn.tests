@@ -3,8 +3,9 @@
 import server/scenarios
 import ./budget { Share }
 import ./card { Card }
+import ./generators { FallbackCase, ReservingCase }
 import ./main { run_in_any_order, run_tool }
-import ./model { Contest, Squeeze }
+import ./model
 import ./plain_printer { expected_fallback_lines, expected_lines, expected_warnings, plain_lines }
 import ./queue { Queue }
 import ./samples { SmallCard }
@@ -36,11 +37,11 @@ fn list_of(queues: [Queue]) -> Text {
 
 test "in every run, any list prints what planning one queue at a time gives" (
   small: SmallCard,
-  contest: Contest,
+  drawn: ReservingCase,
 ) {
   card = small.card()
-  supply = contest.supply(card)
-  queues = contest.queues(card)
+  supply = drawn.supply(card)
+  queues = drawn.queues(card)
   plan = model.plan_in_order(card, supply, queues)
   input = list_of(queues)
   arguments = options_for(card, supply) + each("", " --in-order")
@@ -52,11 +53,11 @@ test "in every run, any list prints what planning one queue at a time gives" (
 
 test "with --fallback, any list prints what the plain planner gives" (
   small: SmallCard,
-  squeeze: Squeeze,
+  drawn: FallbackCase,
 ) {
   card = small.card()
-  supply = squeeze.supply(card)
-  queues = squeeze.queues(card)
+  supply = drawn.supply(card)
+  queues = drawn.queues(card)
   arguments = options_for(card, supply) + each(" --fallback", " --fallback --in-order")
   result = run_tool(arguments, list_of(queues))
   if model.plan_with_fallback(card, supply, queues) is some(plan) {

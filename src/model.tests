@@ -1,7 +1,7 @@
 // A slow planner that tries every setting, written from README.md and NOTES.md. It calls none of
 // the program's functions, so that a slip in one of them can't change both.
 import ./budget { Share }
-import ./card { Card, Positive, Setting }
+import ./card { Card, Setting }
 import ./fallback { Minimum, Stretch }
 import ./planner { Outcome, Plan, Reason, Unmet }
 import ./queue { Queue }
@@ -24,9 +24,7 @@ pub fn vectors_of(card: Card, queue: Queue) -> Int {
   max(divide_up(queue.packet_rate, capacity), 1)
 }
 
-const idle = Queue { name: "idle", packet_rate: 0, target_us: 0 }
-
-fn schedule_at(card: Card, queue: Queue, setting: Setting) -> Schedule {
+pub fn schedule_at(card: Card, queue: Queue, setting: Setting) -> Schedule {
   Setting { holdoff_us, batch } = setting
   packet_rate = Int(queue.packet_rate)
   vectors = vectors_of(card, queue)
@@ -106,9 +104,9 @@ pub fn plan_in_order(card: Card, supply: Share, queues: [Queue]) -> Plan {
 }
 
 // A queue with every schedule that it could have, the cheapest first and then the fastest.
-data Menu { queue: Queue, schedules: List<Schedule>, lowest_latency_us: Int }
+pub data Menu { queue: Queue, schedules: List<Schedule>, lowest_latency_us: Int }
 
-fn menu_for(card: Card, queue: Queue) -> Menu {
+pub fn menu_for(card: Card, queue: Queue) -> Menu {
   schedules = all_schedules(card, queue)
   Menu {
     queue,
@@ -118,9 +116,9 @@ fn menu_for(card: Card, queue: Queue) -> Menu {
   }
 }
 
-fn Menu.floor(self) -> Share { @schedules[0].share }
+pub fn Menu.floor(self) -> Share { @schedules[0].share }
 
-fn Menu.choice_at(self, percent: Int) -> Schedule {
+pub fn Menu.choice_at(self, percent: Int) -> Schedule {
   var target_us: Int = @queue.target_us
   if target_us < @lowest_latency_us { target_us = @lowest_latency_us }
   if target_us == 0 and percent > 100 { target_us = 1 }
@@ -174,72 +172,4 @@ pub fn plan_with_fallback(card: Card, supply: Share, queues: [Queue]) -> fallbac
 
 fn total_rate(given: Map<Int, Schedule>) -> Int {
   given.values().sum(schedule => schedule.share.rate)
-}
-
-type Slack = Int where -1 <= it <= 1
-type Level = Int where 0 <= it <= 2
-type Asked = Int where 1 <= it <= 12
-data Rival { packets: u8, spare_us: u8, has_room: Bool, level: Level, asked: Asked? }
-type Rivals = List<Rival> where it.size <= 6
-
-// Generates queues that compete. Most can meet their targets, and each budget is within one of what
-// some of them need, which a supply that's drawn by itself seldom is.
-pub data Contest { rivals: Rivals, spare_vectors: Slack, spare_rate: Slack }
-
-pub fn Contest.queues(self, card: Card) -> List<Queue> {
-  quickest = schedule_at(card, idle, Setting { holdoff_us: card.min_holdoff_us, batch: 1 })
-  List.filled_by(@rivals.size, at => Queue {
-    name: "rx{at}",
-    packet_rate: Int(@rivals[at].packets) * 10_000,
-    target_us: max(quickest.latency_us + Int(@rivals[at].spare_us) % 40 - 1, 0),
-    priority: @rivals[at].level * 1000,
-    asked_vectors: @rivals[at].asked.map(count => Positive(count)),
-  })
-}
-
-pub fn Contest.supply(self, card: Card) -> Share {
-  var vectors: Int = @spare_vectors, rate: Int = @spare_rate
-  for at, queue in @queues(card) {
-    if @rivals[at].has_room and cheapest(card, queue) is some(schedule) {
-      vectors += schedule.share.vectors
-      rate += schedule.share.rate
-    }
-  }
-
-  Share { vectors: max(vectors, 0), rate: max(rate, 0) }
-}
-
-type Grant = floor | stretched | unstretched
-data Claimant { packets: u8, target: u8, level: Level, grant: Grant, asked: Asked? }
-type Claimants = List<Claimant> where it.size <= 6
-
-// Generates queues for --fallback. Some targets are 0 or can't be met, and the ceiling is within
-// one of a sum of floors, stretched rates and unstretched ones.
-pub data Squeeze { claimants: Claimants, stretch: u8, spare_vectors: u8, spare_rate: Slack }
-
-pub fn Squeeze.queues(self, card: Card) -> List<Queue> {
-  slowest =
-    schedule_at(card, idle, Setting { holdoff_us: card.max_holdoff_us, batch: card.max_batch })
-  List.filled_by(@claimants.size, at => Queue {
-    name: "rx{at}",
-    packet_rate: Int(@claimants[at].packets) * 10_000,
-    target_us: Int(@claimants[at].target) % (slowest.latency_us + 2),
-    priority: @claimants[at].level * 1000,
-    asked_vectors: @claimants[at].asked.map(count => Positive(count)),
-  })
-}
-
-pub fn Squeeze.supply(self, card: Card) -> Share {
-  var vectors = [0, 0, 0, 0, 0, 1, 9, -1][Int(@spare_vectors) % 8], rate: Int = @spare_rate
-  for at, queue in @queues(card) {
-    menu = menu_for(card, queue)
-    vectors += menu.floor().vectors
-    rate += match @claimants[at].grant {
-      :floor => menu.floor().rate
-      :stretched => menu.choice_at(101 + Int(@stretch)).share.rate
-      :unstretched => menu.choice_at(100).share.rate
-    }
-  }
-
-  Share { vectors: max(vectors, 0), rate: max(rate, 0) }
 }

@@ -1,7 +1,8 @@
 import sim
 import ./budget { Ledger }
 import ./card { Load }
-import ./model { Contest }
+import ./generators { ReservingCase }
+import ./model
 import ./samples { SmallCard, all_settings, sample_card }
 
 // It needs one vector and 45,969 interrupts a second.
@@ -218,18 +219,18 @@ test "any plan keeps every rule" (small: SmallCard, few: FewQueues, vectors: u8,
   check_simulated_plan(small.card(), supply, queues)
 }
 
-test "any plan with a tight budget keeps every rule" (small: SmallCard, contest: Contest) {
+test "any plan with a tight budget keeps every rule" (small: SmallCard, drawn: ReservingCase) {
   card = small.card()
-  check_simulated_plan(card, contest.supply(card), contest.queues(card))
+  check_simulated_plan(card, drawn.supply(card), drawn.queues(card))
 }
 
 test "with --in-order, any plan is what planning one queue at a time gives" (
   small: SmallCard,
-  contest: Contest,
+  drawn: ReservingCase,
 ) {
   card = small.card()
-  supply = contest.supply(card)
-  queues = contest.queues(card)
+  supply = drawn.supply(card)
+  queues = drawn.queues(card)
   with Budget = Ledger.new(supply) {
     expect simulate(() => plan(card, queues, :in_order))
       == model.plan_in_order(card, supply, queues)
@@ -238,13 +239,13 @@ test "with --in-order, any plan is what planning one queue at a time gives" (
 
 test "with --in-order, a queue's target never changes a higher priority's settings" (
   small: SmallCard,
-  contest: Contest,
+  drawn: ReservingCase,
   which: u8,
   target: u8,
 ) {
   card = small.card()
-  supply = contest.supply(card)
-  var queues = contest.queues(card)
+  supply = drawn.supply(card)
+  var queues = drawn.queues(card)
   if queues.is_empty() { return }
   changed = Int(which) % queues.size
   before = with Budget = Ledger.new(supply) { plan(card, queues, :in_order) }
@@ -260,12 +261,12 @@ test "with --in-order, a queue's target never changes a higher priority's settin
 
 test "with --in-order, changing one impossible target to another changes nothing" (
   small: SmallCard,
-  contest: Contest,
+  drawn: ReservingCase,
   which: u8,
 ) {
   card = small.card()
-  supply = contest.supply(card)
-  var queues = contest.queues(card)
+  supply = drawn.supply(card)
+  var queues = drawn.queues(card)
   if queues.is_empty() { return }
   changed = Int(which) % queues.size
   queues[changed].target_us = 0
