@@ -1,9 +1,6 @@
-import ./generators { FallbackCase }
+import ./generators { FallbackCase, Inputs }
 import ./model
-import ./samples { SmallCard, all_settings, sample_card }
-
-// It needs 45,969 interrupts a second for its target, and its floor is 4,122.
-const busy = Queue { name: "busy", packet_rate: 800_000, target_us: 50 }
+import ./samples { SmallCard, all_settings, busy, sample_card }
 
 fn rates(queues: [Queue], ceiling: Amount) -> List<Int> {
   result = plan(sample_card, queues, Share { vectors: 9, rate: ceiling })
@@ -52,9 +49,7 @@ test "any plan is what trying every percentage and setting gives" (
   small: SmallCard,
   drawn: FallbackCase,
 ) {
-  card = small.card()
-  queues = drawn.queues(card)
-  supply = drawn.supply(card)
+  Inputs { card, supply, queues } = drawn.inputs(small)
   expected = model.plan_with_fallback(card, supply, queues)
   actual = plan(card, queues, supply) catch minimum {
     expect expected is none and minimum == model.minimum(card, queues)
@@ -68,9 +63,7 @@ test "any plan stays within both budgets, and no late queue could be on time" (
   small: SmallCard,
   drawn: FallbackCase,
 ) {
-  card = small.card()
-  queues = drawn.queues(card)
-  supply = drawn.supply(card)
+  Inputs { card, supply, queues } = drawn.inputs(small)
   Plan { schedules, left, .. } = plan(card, queues, supply) catch _ { return }
   expect schedules.sum(schedule => schedule.share.vectors) + left.vectors == supply.vectors
   expect schedules.sum(schedule => schedule.share.rate) + left.rate == supply.rate
@@ -82,22 +75,20 @@ test "any plan stays within both budgets, and no late queue could be on time" (
   }
 }
 
+fn plan_for(inputs: Inputs) -> Plan { plan(inputs.card, inputs.queues, inputs.supply) }
+
 test "a queue's target never changes a higher priority's settings" (
   small: SmallCard,
   drawn: FallbackCase,
   which: u8,
   target: u8,
 ) {
-  card = small.card()
-  supply = drawn.supply(card)
-  var queues = drawn.queues(card)
-  if queues.is_empty() { return }
-  changed = Int(which) % queues.size
-  before = plan(card, queues, supply) catch _ { return }
-  queues[changed].target_us = Int(target) % 60
-  after = plan(card, queues, supply)
-  for at, queue in queues {
-    if queue.priority > queues[changed].priority {
+  inputs = drawn.inputs(small)
+  changed = inputs.pick(which) else return
+  before = plan_for(inputs) catch _ { return }
+  after = plan_for(inputs.with_target(changed, Int(target) % 60))
+  for at, queue in inputs.queues {
+    if queue.priority > inputs.queues[changed].priority {
       expect after.schedules[at] == before.schedules[at]
     }
   }
@@ -108,15 +99,10 @@ test "changing one impossible target to another changes no queue's setting" (
   drawn: FallbackCase,
   which: u8,
 ) {
-  card = small.card()
-  var queues = drawn.queues(card)
-  if queues.is_empty() { return }
-  changed = Int(which) % queues.size
-  queues[changed].target_us = 0
-  supply = drawn.supply(card)
-  before = plan(card, queues, supply) catch _ { return }
-  for target_us in 1..card.lowest_latency_us() {
-    queues[changed].target_us = target_us
-    expect plan(card, queues, supply) == before
+  inputs = drawn.inputs(small)
+  changed = inputs.pick(which) else return
+  before = plan_for(inputs.with_target(changed, 0)) catch _ { return }
+  for target_us in 1..inputs.card.lowest_latency_us() {
+    expect plan_for(inputs.with_target(changed, target_us)) == before
   }
 }

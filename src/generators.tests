@@ -1,9 +1,24 @@
 // Draws lists of queues, each with budgets at which a plan is about to change. A supply that's
 // drawn by itself is seldom near one. There's a generator for each planner.
 import ./budget { Share }
-import ./card { Card, Positive, Setting }
+import ./card { Amount, Card, Positive, Setting }
 import ./model { cheapest, menu_for, schedule_at }
 import ./queue { Queue }
+import ./samples { SmallCard }
+
+// All that a plan is made from.
+pub data Inputs { card: Card, supply: Share, queues: List<Queue> }
+
+// Turns a drawn number into the position of a queue, or none if there's no queue.
+pub fn Inputs.pick(self, which: u8) -> Int? {
+  if @queues.is_empty() { none } else { Int(which) % @queues.size }
+}
+
+pub fn Inputs.with_target(self, at: Int, target_us: Amount) -> Inputs {
+  var changed = self
+  changed.queues[at].target_us = target_us
+  changed
+}
 
 type Slack = Int where -1 <= it <= 1
 type Level = Int where 0 <= it <= 2
@@ -18,7 +33,12 @@ type Rivals = List<Rival> where it.size <= 6
 // targets, and each budget is within one of what some of them need.
 pub data ReservingCase { rivals: Rivals, spare_vectors: Slack, spare_rate: Slack }
 
-pub fn ReservingCase.queues(self, card: Card) -> List<Queue> {
+pub fn ReservingCase.inputs(self, small: SmallCard) -> Inputs {
+  card = small.card()
+  Inputs { card, supply: @supply(card), queues: @queues(card) }
+}
+
+fn ReservingCase.queues(self, card: Card) -> List<Queue> {
   quickest = schedule_at(card, idle, Setting { holdoff_us: card.min_holdoff_us, batch: 1 })
   List.filled_by(@rivals.size, at => Queue {
     name: "rx{at}",
@@ -29,7 +49,7 @@ pub fn ReservingCase.queues(self, card: Card) -> List<Queue> {
   })
 }
 
-pub fn ReservingCase.supply(self, card: Card) -> Share {
+fn ReservingCase.supply(self, card: Card) -> Share {
   var vectors: Int = @spare_vectors, rate: Int = @spare_rate
   for at, queue in @queues(card) {
     if @rivals[at].has_room and cheapest(card, queue) is some(schedule) {
@@ -54,7 +74,12 @@ const spare_vector_choices = [0, 0, 0, 0, 0, 1, 9, -1]
 // unstretched ones.
 pub data FallbackCase { claimants: Claimants, stretch: u8, spare_vectors: u8, spare_rate: Slack }
 
-pub fn FallbackCase.queues(self, card: Card) -> List<Queue> {
+pub fn FallbackCase.inputs(self, small: SmallCard) -> Inputs {
+  card = small.card()
+  Inputs { card, supply: @supply(card), queues: @queues(card) }
+}
+
+fn FallbackCase.queues(self, card: Card) -> List<Queue> {
   slowest =
     schedule_at(card, idle, Setting { holdoff_us: card.max_holdoff_us, batch: card.max_batch })
   List.filled_by(@claimants.size, at => Queue {
@@ -66,7 +91,7 @@ pub fn FallbackCase.queues(self, card: Card) -> List<Queue> {
   })
 }
 
-pub fn FallbackCase.supply(self, card: Card) -> Share {
+fn FallbackCase.supply(self, card: Card) -> Share {
   var vectors = spare_vector_choices[Int(@spare_vectors) % spare_vector_choices.size]
   var rate: Int = @spare_rate
   for at, queue in @queues(card) {

@@ -3,7 +3,7 @@
 import server/scenarios
 import ./budget { Share }
 import ./card { Card }
-import ./generators { FallbackCase, ReservingCase }
+import ./generators { FallbackCase, Inputs, ReservingCase }
 import ./main { run_in_any_order, run_tool }
 import ./model
 import ./plain_printer { expected_fallback_lines, expected_lines, expected_warnings, plain_lines }
@@ -39,9 +39,7 @@ test "in every run, any list prints what planning one queue at a time gives" (
   small: SmallCard,
   drawn: ReservingCase,
 ) {
-  card = small.card()
-  supply = drawn.supply(card)
-  queues = drawn.queues(card)
+  Inputs { card, supply, queues } = drawn.inputs(small)
   plan = model.plan_in_order(card, supply, queues)
   input = list_of(queues)
   arguments = options_for(card, supply) + each("", " --in-order")
@@ -55,9 +53,7 @@ test "with --fallback, any list prints what the plain planner gives" (
   small: SmallCard,
   drawn: FallbackCase,
 ) {
-  card = small.card()
-  supply = drawn.supply(card)
-  queues = drawn.queues(card)
+  Inputs { card, supply, queues } = drawn.inputs(small)
   arguments = options_for(card, supply) + each(" --fallback", " --fallback --in-order")
   result = run_tool(arguments, list_of(queues))
   if model.plan_with_fallback(card, supply, queues) is some(plan) {

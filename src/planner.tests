@@ -1,12 +1,9 @@
 import sim
 import ./budget { Ledger }
 import ./card { Load }
-import ./generators { ReservingCase }
+import ./generators { Inputs, ReservingCase }
 import ./model
-import ./samples { SmallCard, all_settings, sample_card }
-
-// It needs one vector and 45,969 interrupts a second.
-const busy = Queue { name: "busy", packet_rate: 800_000, target_us: 50 }
+import ./samples { SmallCard, all_settings, busy, sample_card }
 
 fn plan_with(supply: Share, queues: [Queue]) -> Plan {
   with Budget = Ledger.new(supply) { plan(sample_card, queues, each(Order.all)) }
@@ -220,21 +217,23 @@ test "any plan keeps every rule" (small: SmallCard, few: FewQueues, vectors: u8,
 }
 
 test "any plan with a tight budget keeps every rule" (small: SmallCard, drawn: ReservingCase) {
-  card = small.card()
-  check_simulated_plan(card, drawn.supply(card), drawn.queues(card))
+  Inputs { card, supply, queues } = drawn.inputs(small)
+  check_simulated_plan(card, supply, queues)
 }
 
 test "with --in-order, any plan is what planning one queue at a time gives" (
   small: SmallCard,
   drawn: ReservingCase,
 ) {
-  card = small.card()
-  supply = drawn.supply(card)
-  queues = drawn.queues(card)
+  Inputs { card, supply, queues } = drawn.inputs(small)
   with Budget = Ledger.new(supply) {
     expect simulate(() => plan(card, queues, :in_order))
       == model.plan_in_order(card, supply, queues)
   }
+}
+
+fn plan_in_order(inputs: Inputs) -> Plan {
+  with Budget = Ledger.new(inputs.supply) { plan(inputs.card, inputs.queues, :in_order) }
 }
 
 test "with --in-order, a queue's target never changes a higher priority's settings" (
@@ -243,16 +242,12 @@ test "with --in-order, a queue's target never changes a higher priority's settin
   which: u8,
   target: u8,
 ) {
-  card = small.card()
-  supply = drawn.supply(card)
-  var queues = drawn.queues(card)
-  if queues.is_empty() { return }
-  changed = Int(which) % queues.size
-  before = with Budget = Ledger.new(supply) { plan(card, queues, :in_order) }
-  queues[changed].target_us = Int(target) % 60
-  after = with Budget = Ledger.new(supply) { plan(card, queues, :in_order) }
-  for at, queue in queues {
-    if queue.priority <= queues[changed].priority { continue }
+  inputs = drawn.inputs(small)
+  changed = inputs.pick(which) else return
+  before = plan_in_order(inputs)
+  after = plan_in_order(inputs.with_target(changed, Int(target) % 60))
+  for at, queue in inputs.queues {
+    if queue.priority <= inputs.queues[changed].priority { continue }
     if before.outcomes[at] is :planned(_) or after.outcomes[at] is :planned(_) {
       expect after.outcomes[at] == before.outcomes[at]
     }
@@ -264,16 +259,10 @@ test "with --in-order, changing one impossible target to another changes nothing
   drawn: ReservingCase,
   which: u8,
 ) {
-  card = small.card()
-  supply = drawn.supply(card)
-  var queues = drawn.queues(card)
-  if queues.is_empty() { return }
-  changed = Int(which) % queues.size
-  queues[changed].target_us = 0
-  before = with Budget = Ledger.new(supply) { plan(card, queues, :in_order) }
-  for target_us in 1..card.lowest_latency_us() {
-    queues[changed].target_us = target_us
-    after = with Budget = Ledger.new(supply) { plan(card, queues, :in_order) }
-    expect after == before
+  inputs = drawn.inputs(small)
+  changed = inputs.pick(which) else return
+  before = plan_in_order(inputs.with_target(changed, 0))
+  for target_us in 1..inputs.card.lowest_latency_us() {
+    expect plan_in_order(inputs.with_target(changed, target_us)) == before
   }
 }

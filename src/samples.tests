@@ -1,5 +1,6 @@
 // Values that several modules' tests share.
 import ./card { Card, Positive, Setting }
+import ./queue { Queue }
 
 pub const sample_card = Card {
   min_holdoff_us: 2,
@@ -9,6 +10,9 @@ pub const sample_card = Card {
   interrupt_us: 5,
   packet_ns: 250,
 }
+
+// On that card it needs one vector and 45,969 interrupts a second, and its floor is 4,122.
+pub const busy = Queue { name: "busy", packet_rate: 800_000, target_us: 50 }
 
 type Few = Int where 0 <= it <= 6
 
