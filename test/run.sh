@@ -18,15 +18,73 @@ expect_line() {
   grep -qxF -- "$1" out || { echo "expected '$1', but got: $(tail -n 8 out)"; exit 1; }
 }
 
+# Plans the list $1 on the default card, with $2 vectors, the ceiling $3 and the option $4. Some
+# queue has to miss its target. Whoever wins a race, the printed rows have to keep the rules, by
+# README.md's formulas, and add up to what's reserved.
+expect_rules() {
+  expect_exit 1 "$1" --vectors "$2" --ceiling "$3" "$4"
+  tr -d , < out | awk -v supply="$2" -v ceiling="$3" -v option="$4" -v warnings="$(wc -l < err)" '
+    function up(amount, by) { return int((amount + by - 1) / by) }
+    function check(holds, what) { if (!holds) { print what ": " $0; failed = 1; exit 1 } }
+
+    # The list comes first. Its fourth column, if it has one, is the priority or the vectors.
+    NR == 1 { has_vectors = /,vectors$/; next }
+    NR == FNR {
+      split($0, cell, ",")
+      name = cell[1]; packets[name] = cell[2] + 0; target[name] = cell[3] + 0
+      asked = has_vectors ? cell[4] + 0 : 0
+      needed = up(packets[name], 1000000)
+      spread[name] = asked > needed ? asked : needed
+      if (0 < asked && asked < needed) too_few++
+      queues++
+      next
+    }
+
+    /^(Planned|Late|Unmet) / {
+      table = $1
+      check(table != (option == "--fallback" ? "Unmet" : "Late"), "a wrong table")
+    }
+
+    /^rx/ {
+      rows++
+      check(table != "" && !seen[$1]++ && $2 == target[$1], "a wrong or repeated row")
+    }
+
+    /^rx/ && table == "Unmet" { check($4 == "none" || $4 > $2, "it could have been planned") }
+
+    /^rx/ && table != "Unmet" {
+      latency = $4; holdoff = $6; batch = $8
+      check(2 <= holdoff && holdoff <= 1000 && 1 <= batch && batch <= 256, "out of range")
+      held = batch == 1 ? 0 : holdoff
+      check(latency == held + 5 + up(batch * 250, 1000), "a wrong latency")
+      check((latency > $2) == (table == "Late"), "in the wrong table")
+      check($9 == spread[$1], "the wrong number of vectors")
+      timer = up($9 * 1000000, holdoff)
+      if (timer > packets[$1]) timer = packets[$1]
+      check($10 == timer + up(packets[$1] - timer, batch), "a wrong rate")
+      vectors += $9; rate += $10
+    }
+
+    /^Vectors:/ { check($2 == vectors && vectors <= supply, "a wrong total") }
+    /^Interrupts/ { check($2 == rate && rate <= ceiling, "a wrong total") }
+
+    END {
+      if (failed) exit 1
+      check(rows == queues && vectors > 0, "rows are missing")
+      check(warnings == too_few + 0, "the wrong number of warnings")
+    }
+  ' "$1" -
+}
+
 # Prints a list of $1 queues, each with the packet rate $2 and the target $3.
-queues() {
+equal_queues() {
   echo name,packet_rate,target_us
   seq "$1" | sed "s/.*/rx&,$2,$3/"
 }
 
 # Each of these needs one vector and 45,969 interrupts a second, so the counts don't depend on
 # which queues win the race.
-queues 20000 800000 50 > many.csv
+equal_queues 20000 800000 50 > many.csv
 for order in '' --first-come; do
   expect_exit 0 many.csv --vectors 20000 --ceiling 919380000 $order
   expect_line 'Queues: 20,000 planned, 0 unmet'
@@ -45,45 +103,13 @@ expect_exit 1 many.csv --vectors 12345 --ceiling 919380000 --in-order
 seq 12345 | sed 's/^/rx/' > expected
 sed -n '2,12346s/ .*//p' out | diff expected -
 
-# Queues of many sizes race for each budget in turn. Whoever wins, the printed rows have to keep the
-# rules, by README.md's formulas for the default card.
+# Queues of many sizes race for each budget in turn.
 awk 'BEGIN {
   print "name,packet_rate,target_us"
   for (at = 1; at <= 20000; at++) print "rx" at "," at * 7919 % 3000001 "," at * 31 % 1201
 }' > mixed.csv
-
-expect_rules() {
-  expect_exit 1 mixed.csv --vectors "$1" --ceiling "$2" --first-come
-  tr , ' ' < mixed.csv > queues
-  tr -d , < out | awk -v supply="$1" -v ceiling="$2" '
-    function up(amount, by) { return int((amount + by - 1) / by) }
-    function check(holds, what) { if (!holds) { print what ": " $0; failed = 1; exit } }
-
-    NR == FNR { packets[$1] = $2; target[$1] = $3; next }
-    /^(Planned|Unmet) / { table = $1 }
-    /^rx/ { rows++; check(!seen[$1]++ && $2 == target[$1], "a wrong or repeated row") }
-
-    /^rx/ && table == "Planned" {
-      latency = $4; holdoff = $6; batch = $8
-      check(2 <= holdoff && holdoff <= 1000 && 1 <= batch && batch <= 256, "out of range")
-      held = batch == 1 ? 0 : holdoff
-      check(latency == held + 5 + up(batch * 250, 1000) && latency <= $2, "a wrong latency")
-      check($9 == up(packets[$1], 1000000), "the wrong number of vectors")
-      timer = up($9 * 1000000, holdoff)
-      if (timer > packets[$1]) timer = packets[$1]
-      check($10 == timer + up(packets[$1] - timer, batch), "a wrong rate")
-      vectors += $9; rate += $10
-    }
-
-    /^rx/ && table == "Unmet" { check($4 == "none" || $4 > $2, "it could have been planned") }
-    /^Vectors:/ { check($2 == vectors && vectors <= supply, "a wrong total") }
-    /^Interrupts/ { check($2 == rate && rate <= ceiling, "a wrong total") }
-    END { if (!failed) check(rows == 20000 && vectors > 0, "rows are missing"); exit failed }
-  ' queues -
-}
-
-expect_rules 20000 4294967295
-expect_rules 60000 200000000
+expect_rules mixed.csv 20000 4294967295 --first-come
+expect_rules mixed.csv 60000 200000000 --first-come
 
 # With no option for the order, every run prints what --in-order does.
 expect_exit 1 mixed.csv --vectors 20000 --ceiling 200000000 --in-order
@@ -127,67 +153,26 @@ done
 
 # With --fallback, each queue of a long list has a row, and the rows add up to the totals.
 ranked_queues 20000 5000 > ranked.csv
-expect_exit 1 ranked.csv --vectors 60000 --ceiling 1000000000 --fallback
-tr -d , < out | awk '
-  function check(holds, what) { if (!holds) { print what ": " $0; failed = 1; exit } }
+expect_rules ranked.csv 60000 1000000000 --fallback
 
-  /^(Planned|Late) / { table = $1 }
-  /^rx/ {
-    check(!seen[$1]++ && ($4 > $2) == (table == "Late"), "a wrong or repeated row")
-    rows++; vectors += $9; rate += $10
-  }
-
-  /^Vectors:/ { check($2 == vectors && vectors <= 60000, "a wrong total") }
-  /^Interrupts/ { check($2 == rate && rate <= 1000000000, "a wrong total") }
-  END { if (!failed) check(rows == 20000, "rows are missing"); exit failed }
-'
-
-# Queues ask for no vectors, for too few, and for more than they need. Each row has to give the true
-# rate on the vectors that it shows, and the rows have to add up to what's reserved.
+# Queues ask for no vectors, for too few, and for more than they need.
 awk -F , -v OFS=, '
   NR == 1 { print $0, "vectors"; next }
   { print $0, (NR % 7 ? NR % 7 : "") }
 ' mixed.csv > spread.csv
-tr , ' ' < spread.csv > queues
 for option in --in-order --first-come --fallback; do
-  expect_exit 1 spread.csv --vectors 80000 --ceiling 300000000 $option
-  tr -d , < out | awk -v warnings="$(wc -l < err)" '
-    function up(amount, by) { return int((amount + by - 1) / by) }
-    function check(holds, what) { if (!holds) { print what ": " $0; failed = 1; exit } }
-
-    NR == FNR {
-      if (FNR == 1) next
-      packets[$1] = $2; needed = up($2, 1000000)
-      spread[$1] = $4 >= needed ? $4 : needed
-      if ($4 != "" && $4 < needed) too_few++
-      next
-    }
-
-    /^(Planned|Late|Unmet) / { table = $1 }
-
-    /^rx/ && table != "Unmet" {
-      check($9 == spread[$1], "the wrong number of vectors")
-      timer = up($9 * 1000000, $6)
-      if (timer > packets[$1]) timer = packets[$1]
-      check($10 == timer + up(packets[$1] - timer, $8), "a wrong rate")
-      vectors += $9; rate += $10
-    }
-
-    /^Vectors:/ { check($2 == vectors && 0 < vectors && vectors <= 80000, "a wrong total") }
-    /^Interrupts/ { check($2 == rate && rate <= 300000000, "a wrong total") }
-    END { if (!failed) check(warnings == too_few, "the wrong number of warnings"); exit failed }
-  ' queues -
+  expect_rules spread.csv 80000 300000000 $option
 done
 
 # Every row of a long list is in the plan. The proofs don't cover reading the file or printing.
-queues 100000 100 500 | sed G > spaced.csv
+equal_queues 100000 100 500 | sed G > spaced.csv
 expect_exit 0 spaced.csv --vectors 100000 --ceiling 10000000 --max-batch 1
 seq 100000 | sed 's/^/rx/' > expected
 sed -n '/^rx/s/ .*//p' out | cmp expected -
 
 # Every number at its limit.
 most=4294967295
-queues 8 $most $most > largest.csv
+equal_queues 8 $most $most > largest.csv
 expect_exit 1 largest.csv --vectors $most --ceiling $most --min-holdoff-us 0 \
   --max-holdoff-us $most --max-batch 65535 --vector-packet-rate 1
 expect_line 'Queues: 1 planned, 7 unmet'
@@ -198,7 +183,7 @@ expect_exit 4 largest.csv --vectors $most --ceiling $most --vector-packet-rate 1
 grep -qF 'at least 34,359,738,360 vectors and 34,359,738,360 interrupts/s' err
 
 # Each queue asks for the most vectors that it can, though its packets need only one.
-queues 8 1000000 $most | sed "1s/\$/,vectors/; 2,\$s/\$/,$most/" > widest.csv
+equal_queues 8 1000000 $most | sed "1s/\$/,vectors/; 2,\$s/\$/,$most/" > widest.csv
 expect_exit 1 widest.csv --vectors $most --ceiling $most --min-holdoff-us 0 \
   --max-holdoff-us $most --max-batch 65535
 expect_line 'Queues: 1 planned, 7 unmet'
