@@ -32,15 +32,9 @@ None.
 In rules 6 to 8, a queue is never on fewer vectors than it asks for.
 
 ## Other rules
-- Every number that's given is whole, from 0 to 4,294,967,295, as in the card's 32-bit registers. A
-  batch threshold is from 1 to 65,535, `--vector-packet-rate` and a `vectors` cell are at least 1, and
-  `--packet-ns` is at most 1,000,000,000.
 - A stretch, a stretched limit, the totals of a list that doesn't fit and the ceiling for no stretch
-  may be larger than that. They're exact, even where no option could be set so high.
-- A packet rate is the most that a queue receives in the long run, in bursts of any shape.
+  may be larger than 4,294,967,295. They're exact, even where no option could be set so high.
 - A vector may be busy all the time, which gets no warning.
-- Queues never share a vector. A queue only takes more vectors than its packets need if it asks for
-  them, and then it reserves them all or none, even if it's idle.
 - The planner doesn't look for the largest set of queues that fits, so one busy queue can shut out
   many quiet ones. A queue after an unmet one is still planned if it fits, even if its priority is
   lower, and may take the vectors that the unmet one would have needed.
@@ -58,6 +52,5 @@ In rules 6 to 8, a queue is never on fewer vectors than it asks for.
   of a quoted cell, and is refused in any other.
 - One bad row refuses the whole file, and nothing is planned. A row of just commas is a bad row.
   A header with no rows is an empty plan.
-- Each table lists its queues in the order of the file. A name that's wider than 80 columns is
-  printed whole, and pushes only its own row out of line.
+- A name that's wider than 80 columns is printed whole, and pushes only its own row out of line.
 - An unmet queue's `why` gives its whole need of each budget that's too small once planning has ended.
